@@ -1,4 +1,4 @@
-fn at(x: Cm, y: Cm) -> Point { Point { x, y } }
+import ./helpers { at }
 
 test "a turn to the right on the screen is positive" {
   expect side(at(0, 0), at(10, 0), at(10, 5)) > 0

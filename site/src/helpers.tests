@@ -1,0 +1,11 @@
+import ./geometry { Cm, Point }
+import ./spur { Spur }
+
+pub fn at(x: Cm, y: Cm) -> Point { Point { x, y } }
+
+// A square spur, whose corners start at the top left.
+pub fn block(name: Str, x: Cm, y: Cm, half: Cm = 100) -> Spur {
+  (left, right, top, bottom) = (x - half, x + half, y - half, y + half)
+  corners: List<Point> = [at(left, top), at(right, top), at(right, bottom), at(left, bottom)]
+  Spur { name, center: at(x, y), corners }
+}
