@@ -1,0 +1,145 @@
+// The rope runs from a stake at the top, round a stack of bends, to the climber at its end.
+import ./geometry { Point, Span }
+import ./spur { Spur }
+import ./wrapping { Bend, Plan }
+
+pub type Change = made(Bend) | undone(Bend)
+
+pub type Rope {
+  pub readonly spurs: List<Spur>,
+  pub readonly bends: List<Bend>,
+  pub readonly end: Point,
+  pub readonly log: List<Change>,
+}
+  claim @bends.size >= 1
+  // No point of the rope is ever inside a spur.
+  claim is_clear(@spurs, @bends, @end)
+  // Whatever the rope came off was always the last thing that it had caught on and was still on.
+  claim replayed(@log) == some(@bends)
+
+// The bends that a log leaves, or none if it ever undoes any but the latest.
+spec fn replayed(log: [Change]) -> [Bend]? {
+  change = log.last() else return []
+  bends = try replayed(log[..log.size - 1])
+  match change {
+    :made(bend) => bends + [bend]
+    :undone(bend) => if bends.last() == some(bend) { bends[..bends.size - 1] } else { none }
+  }
+}
+
+spec fn is_clear(spurs: [Spur], bends: [Bend], end: Point) -> Bool {
+  every i in 0..bends.size {
+    every spur in spurs { not spur.is_entered(bends[i].at, point_after(bends, i, end)) }
+  }
+}
+
+fn point_after(bends: [Bend], index: Size, end: Point) -> Point {
+  if index + 1 < bends.size { bends[index + 1].at } else { end }
+}
+
+// This is none if a spur is in the way.
+pub fn Rope.hung(spurs: [Spur], stake: Point, end: Point) -> Rope? {
+  if not spurs.all(spur => spur.is_cleared(stake, end)) { return none }
+  bend = Bend { at: stake, hold: :stake }
+  Rope { spurs, bends: [bend], end, log: [:made(bend)] }
+}
+
+// The center of the next swing.
+pub fn Rope.pivot(self) -> Bend { @bends[@bends.size - 1] }
+
+pub fn Rope.path(self) -> List<Point> { @bends.map(bend => bend.at) + [@end] }
+
+// Moves the end in a straight line. If that's refused, as it is through rock, nothing changes.
+pub fn Rope.move_to(edit self, to: Point) -> Bool {
+  claim if result { @end == to } else { identical(self, old self) }
+  claim @spurs == old @spurs
+
+  // The rope can't jump a spur. It goes round each one just as its end has.
+  claim if result {
+    every spur in @spurs {
+      not spur.is_entered(old @end, to)
+        and winding(spur, @bends, to)
+          == winding(spur, old @bends, old @end) + spur.crossing(old @end, to)
+    }
+  }
+
+  // Moving never takes the rope off the stake, or out of an anchor.
+  claim every i, bend in old @bends { bend.hold is :spur(..) or @bends.get(i) == bend }
+
+  // An end that's exactly on a corner is on neither side of it, so it could wrap either way.
+  step = Span { from: @end, to }
+  if @spurs.any(spur => spur.corners.any(corner => step.comes_within(corner, 0))) { return false }
+
+  plan = wrapping.plan(@spurs, @bends, @end, to)
+  if plan.unwraps >= @bends.size { return false }
+  if not @bends[@bends.size - plan.unwraps..].all(bend => bend.hold is :spur(..)) { return false }
+  @follow(plan, to)
+}
+
+fn Rope.follow(edit self, plan: Plan, to: Point) -> Bool {
+  require plan.unwraps < @bends.size
+  claim if result { @end == to } else { identical(self, old self) }
+  claim @spurs == old @spurs
+  claim if result {
+    @bends == (old @bends)[..(old @bends).size - plan.unwraps] + plan.wraps
+  }
+
+  claim if result {
+    every spur in @spurs {
+      not spur.is_entered(old @end, to)
+        and winding(spur, @bends, to)
+          == winding(spur, old @bends, old @end) + spur.crossing(old @end, to)
+    }
+  }
+
+  bends = @bends[..@bends.size - plan.unwraps] + plan.wraps
+  if not clears_all(@spurs, bends, to) { return false }
+  if not @spurs.all(spur => spur.is_cleared(@end, to)) { return false }
+  if not @spurs.all(
+    spur => winding(spur, bends, to) == winding(spur, @bends, @end) + spur.crossing(@end, to)
+  ) {
+    return false
+  }
+
+  restack(edit @bends, edit @log, plan)
+  @end = to
+  true
+}
+
+fn restack(edit bends: List<Bend>, edit log: List<Change>, plan: Plan) {
+  proved require plan.unwraps < bends.size and replayed(log) == some(bends)
+  claim bends == (old bends)[..(old bends).size - plan.unwraps] + plan.wraps
+  claim replayed(log) == some(bends)
+
+  for done in 0..plan.unwraps {
+    invariant bends == (old bends)[..(old bends).size - done] and replayed(log) == some(bends)
+
+    log.push(:undone(bends.pop() else panic("the stake is never undone")))
+  }
+
+  for done, bend in plan.wraps {
+    invariant bends == (old bends)[..(old bends).size - plan.unwraps] + plan.wraps[..done]
+    invariant replayed(log) == some(bends)
+
+    bends.push(bend)
+    log.push(:made(bend))
+  }
+}
+
+fn clears_all(spurs: [Spur], bends: [Bend], end: Point) -> Bool {
+  claim if result { is_clear(spurs, bends, end) }
+
+  for i, bend in bends {
+    if not spurs.all(spur => spur.is_cleared(bend.at, point_after(bends, i, end))) { return false }
+  }
+
+  true
+}
+
+// How many times a rope passes under a spur to the right, less how many times it does to the left.
+fn winding(spur: Spur, bends: [Bend], end: Point) -> Int {
+  var total = 0
+  for i, bend in bends { total += spur.crossing(bend.at, point_after(bends, i, end)) }
+
+  total
+}

@@ -1,0 +1,111 @@
+import random
+import ./geometry { Cm, side }
+import ./helpers { at, block }
+
+// The corners of these are in line with one another and with the stake, so ties are common.
+const spurs: List<Spur> = [
+  block("first", 100, 500),
+  block("second", -300, 900),
+  block("third", 300, 900),
+]
+
+fn fresh() -> Rope {
+  Rope.hung(spurs, at(0, 0), at(0, 100)) else panic("the way is clear")
+}
+
+fn walk(edit rope: Rope, points: [Point]) {
+  for point in points { expect rope.move_to(point) }
+}
+
+test "the rope catches on a spur's corners in turn, and comes off them in reverse" {
+  var rope = fresh()
+  walk(edit rope, [at(-100, 700), at(500, 700), at(500, 300)])
+  expect rope.path() == [at(0, 0), at(0, 400), at(0, 600), at(200, 600), at(500, 300)]
+
+  walk(edit rope, [at(500, 700), at(-100, 700)])
+  expect rope.path() == [at(0, 0), at(-100, 700)]
+  (a, b, c) = (bend_at(0, 400), bend_at(0, 600), bend_at(200, 600))
+  expect rope.log[1..] == [:made(a), :made(b), :made(c), :undone(c), :undone(b), :undone(a)]
+}
+
+fn bend_at(x: Cm, y: Cm) -> Bend { Bend { at: at(x, y), hold: :spur(0, -1) } }
+
+test "one step can take the rope off one spur and onto another" {
+  var rope = fresh()
+  walk(edit rope, [at(-100, 700), at(100, 1500)])
+  expect rope.pivot().at == at(0, 600)
+  walk(edit rope, [at(-900, 1500)])
+  expect rope.path() == [at(0, 0), at(-200, 1000), at(-900, 1500)]
+}
+
+test "a step into a spur or through one is refused" {
+  var rope = fresh()
+  walk(edit rope, [at(100, 300)])
+  expect not rope.move_to(at(100, 500)) and not rope.move_to(at(100, 700))
+  expect rope.path() == [at(0, 0), at(100, 300)]
+}
+
+test "a step exactly over a corner is refused" {
+  var rope = fresh()
+  walk(edit rope, [at(-50, 150), at(50, 1150), at(250, 1050)])
+  expect not rope.move_to(at(150, 950))
+}
+
+test "a rope can be wound twice round a spur" {
+  var rope = fresh()
+  lap = [at(-100, 300), at(-100, 700), at(300, 700), at(300, 300)]
+  walk(edit rope, lap)
+  walk(edit rope, lap)
+  expect winding(spurs[0], rope.bends, rope.end) == 2
+  expect rope.bends.size == 8
+}
+
+type Column = Int where -5 <= it <= 5
+type Row = Int where 1 <= it <= 12
+
+// Every bend has to pull against its rock. There's only one such way to lay a rope that goes round
+// each spur as its end did.
+fn is_taut(rope: Rope) -> Bool {
+  path = rope.path()
+  for i, bend in rope.bends {
+    :spur(index, turn) = bend.hold else continue
+    if side(path[i - 1], bend.at, path[i + 1]) * turn < 0 { return false }
+    if side(path[i - 1], bend.at, spurs[index].center) * turn <= 0 { return false }
+    if not spurs[index].corners.has(bend.at) { return false }
+  }
+
+  true
+}
+
+fn grazes(spur: Spur, from: Point, to: Point) -> Bool {
+  spur.corners.any(corner => {
+    side(from, to, corner) == 0
+      and min(from.x, to.x) <= corner.x <= max(from.x, to.x)
+      and min(from.y, to.y) <= corner.y <= max(from.y, to.y)
+  })
+}
+
+test "any walk keeps the rope taut, and retracing it frees the rope" (stops: List<(Column, Row)>) {
+  var rope = fresh(), trail: List<Point> = [rope.end]
+  for (column, row) in stops {
+    to = at(column * 100, row * 100)
+    is_open = spurs.all(spur => spur.is_cleared(rope.end, to) and not grazes(spur, rope.end, to))
+    expect rope.move_to(to) == is_open
+    if not is_open { continue }
+    expect is_taut(rope)
+    trail.push(to)
+  }
+
+  walk(edit rope, trail.reversed())
+  expect rope.path() == [at(0, 0), at(0, 100)]
+}
+
+test "a long random walk is never refused in the open" {
+  var rope = fresh(), rng = random.new(each(0..20))
+  for _ in 0..1500 {
+    to = at(rng.between(-10, 10) * 50, rng.between(2, 24) * 50)
+    is_open = spurs.all(spur => spur.is_cleared(rope.end, to) and not grazes(spur, rope.end, to))
+    expect rope.move_to(to) == is_open
+    expect is_taut(rope)
+  }
+}
