@@ -76,6 +76,42 @@ pub fn Rope.move_to(edit self, to: Point) -> Bool {
   @follow(plan, to)
 }
 
+pub fn Rope.is_clipped_to(self, anchor: Size) -> Bool {
+  @bends.any(bend => bend.hold == :anchor(anchor))
+}
+
+// The climber reaches over with the rope, clips it, and leans back. It can catch on a spur on the
+// way.
+pub fn Rope.clip(edit self, anchor: Size, at: Point) -> Bool {
+  claim if result {
+    @bends.has(Bend { at, hold: :anchor(anchor) })
+  } else {
+    identical(self, old self)
+  }
+
+  claim @end == old @end and @spurs == old @spurs
+
+  if @is_clipped_to(anchor) { return false }
+  var trial = self
+  clipping = Plan { wraps: [Bend { at, hold: :anchor(anchor) }] }
+  if not (trial.move_to(at) and trial.follow(clipping, at) and trial.move_to(@end)) { return false }
+  self = trial
+  true
+}
+
+// Like a spur, an anchor only lets go once the rope is off everything after it.
+pub fn Rope.unclip(edit self, anchor: Size, at: Point) -> Bool {
+  claim result or identical(self, old self)
+  claim @end == old @end and @spurs == old @spurs
+
+  var trial = self
+  if not trial.move_to(at) or trial.bends.size < 2 { return false }
+  if trial.pivot().hold != :anchor(anchor) { return false }
+  if not (trial.follow(Plan { unwraps: 1 }, at) and trial.move_to(@end)) { return false }
+  self = trial
+  true
+}
+
 fn Rope.follow(edit self, plan: Plan, to: Point) -> Bool {
   require plan.unwraps < @bends.size
   claim if result { @end == to } else { identical(self, old self) }

@@ -60,6 +60,43 @@ test "a rope can be wound twice round a spur" {
   expect rope.bends.size == 8
 }
 
+test "a clipped anchor is the center of the swing, on either side" {
+  var rope = fresh()
+  walk(edit rope, [at(-500, 300)])
+  expect rope.clip(0, at(-550, 350))
+  walk(edit rope, [at(-900, 600), at(-300, 600)])
+  expect rope.path() == [at(0, 0), at(-550, 350), at(-300, 600)]
+  expect not rope.clip(0, at(-550, 350))
+}
+
+test "anchors come off in reverse order" {
+  var rope = fresh()
+  walk(edit rope, [at(-500, 300)])
+  expect rope.clip(0, at(-550, 350)) and rope.clip(1, at(-500, 400))
+  expect not rope.unclip(0, at(-550, 350))
+  expect rope.unclip(1, at(-500, 400)) and rope.unclip(0, at(-550, 350))
+  expect not rope.unclip(0, at(-550, 350))
+  expect rope.path() == [at(0, 0), at(-500, 300)]
+}
+
+test "a clip keeps the rope on the spurs above it, until it's unclipped" {
+  var rope = fresh()
+  walk(edit rope, [at(-100, 700), at(500, 700)])
+  expect rope.clip(0, at(500, 650))
+  walk(edit rope, [at(-100, 700)])
+  expect rope.path() == [at(0, 0), at(0, 400), at(0, 600), at(500, 650), at(-100, 700)]
+  walk(edit rope, [at(500, 700)])
+  expect rope.unclip(0, at(500, 650))
+  walk(edit rope, [at(-100, 700)])
+  expect rope.path() == [at(0, 0), at(-100, 700)]
+}
+
+test "an anchor can't be reached through a spur" {
+  var rope = fresh()
+  walk(edit rope, [at(100, 300)])
+  expect not rope.clip(0, at(100, 700))
+}
+
 type Column = Int where -5 <= it <= 5
 type Row = Int where 1 <= it <= 12
 
