@@ -1,0 +1,113 @@
+// How the climber moves: as a pendulum with legs. Lengths are in centimeters, and times in seconds.
+import ./geometry { Point }
+import ./nest { ticks_per_second }
+import ./spur { Spur }
+import ./vector { Vector }
+
+pub const face_width = 3000
+pub const body_radius = 55.0
+
+const tick = 1.0 / F64(ticks_per_second)
+const gravity = 980.0
+
+// Running can hold the rope 50 degrees from plumb, and standing about 25.
+const stride = 750.0
+const run_speed = 520.0
+const grip = 400.0
+const scuff = 3.0
+const air_steering = 150.0
+
+// A kick lasts nearly two seconds, and goes three and a half meters out.
+const kick_speed = 750.0
+const pull_to_face = 800.0
+
+const walk_down_speed = 260.0
+const bound_down_speed = 520.0
+const haul_speed = 220.0
+const brake = 1600.0
+
+// This close to the stake or an anchor, there's no more rope to haul in.
+const shortest_rope = 110.0
+
+pub type Axis = Int where -1 <= it <= 1
+
+// `run` is 1 for right, and `feed` is 1 to pay out rope or -1 to haul it in.
+pub data Controls { run: Axis = 0, feed: Axis = 0, kick: Bool = false }
+
+pub data Climber { at: Vector, velocity: Vector = Vector {}, out: F64 = 0.0, out_speed: F64 = 0.0 }
+
+pub fn Climber.is_airborne(self) -> Bool { @out > 0.0 }
+
+// Moves the climber on by one tick. Slack is taken in at once, so the rope needs no length of its
+// own.
+pub fn Climber.step(edit self, controls: Controls, pivot: Point, spurs: [Spur]) {
+  @bounce(controls.kick)
+  @swing(controls, Vector.of(pivot))
+  for spur in spurs { @keep_off(spur) }
+  @keep_on_face()
+}
+
+fn Climber.bounce(edit self, wants_kick: Bool) {
+  if wants_kick and not @is_airborne() { @out_speed = kick_speed }
+  @out_speed -= pull_to_face * tick
+  @out += @out_speed * tick
+  if @out <= 0.0 { (@out, @out_speed) = (0.0, 0.0) }
+}
+
+fn Climber.swing(edit self, controls: Controls, pivot: Vector) {
+  radius = (@at - pivot).length()
+  along = (@at - pivot).direction()
+  sideways = @sideways_speed(controls.run, along.turned())
+  outward = @outward_speed(controls.feed, along, radius)
+
+  // The speeds turn with the rope, so that a free swing neither gains nor loses height.
+  new_along = (along * max(radius, shortest_rope) + along.turned() * (sideways * tick)).direction()
+  @at = pivot + new_along * (radius + outward * tick)
+  @velocity = new_along * outward + new_along.turned() * sideways
+}
+
+fn Climber.sideways_speed(self, run: Axis, across: Vector) -> F64 {
+  speed = @velocity.dot(across) + gravity * across.y * tick
+  push = F64(run) * (if across.x < 0.0 { -1.0 } else { 1.0 })
+  if @is_airborne() { return speed + push * air_steering * tick }
+  if run != 0 { return speed + stride * (push - speed / run_speed) * tick }
+  speed.sign() * max(speed.abs() * (1.0 - scuff * tick) - grip * tick, 0.0)
+}
+
+// The climber falls along the rope until it's running as fast as it's being fed.
+fn Climber.outward_speed(self, feed: Axis, along: Vector, radius: F64) -> F64 {
+  fed = match feed {
+    1 => if @is_airborne() { bound_down_speed } else { walk_down_speed }
+    -1 if radius > shortest_rope => -haul_speed
+    else => if radius < shortest_rope - 30.0 { walk_down_speed / 2.0 } else { 0.0 }
+  }
+
+  speed = @velocity.dot(along)
+  min(speed + gravity * along.y * tick, max(fed, speed - brake * tick))
+}
+
+fn Climber.keep_off(edit self, spur: Spur) {
+  nearest = nearest_on(spur, @at)
+  if (@at - nearest).length() >= body_radius { return }
+  away = (@at - nearest).direction()
+  @at = nearest + away * body_radius
+  @velocity -= away * min(@velocity.dot(away), 0.0)
+}
+
+fn nearest_on(spur: Spur, point: Vector) -> Vector {
+  var nearest = Vector.of(spur.corners[0])
+  for i, corner in spur.corners {
+    start = Vector.of(corner)
+    edge = Vector.of(spur.corner_after(i)) - start
+    foot = start + edge * ((point - start).dot(edge) / edge.dot(edge)).clamp(0.0, 1.0)
+    if (point - foot).length() < (point - nearest).length() { nearest = foot }
+  }
+
+  nearest
+}
+
+fn Climber.keep_on_face(edit self) {
+  x = @at.x.clamp(body_radius, F64(face_width) - body_radius)
+  if x != @at.x { (@at.x, @velocity.x) = (x, 0.0) }
+  if @at.y < body_radius { (@at.y, @velocity.y) = (body_radius, 0.0) }
+}

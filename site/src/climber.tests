@@ -1,0 +1,45 @@
+import ./helpers { at, block }
+
+const pivot = at(1500, 0)
+
+fn hanging(degrees: F64, length: F64 = 1000.0) -> Climber {
+  angle = degrees.to_radians()
+  Climber { at: Vector.of(pivot) + Vector { x: angle.sin(), y: angle.cos() } * length }
+}
+
+fn after(take climber: Climber, controls: Controls, seconds: Int, spurs: [Spur] = []) -> Climber {
+  for _ in 0..seconds * ticks_per_second { climber.step(controls, pivot, spurs) }
+  climber
+}
+
+fn degrees_of(climber: Climber) -> F64 { (climber.at.x - 1500.0).atan2(climber.at.y).to_degrees() }
+
+test "paying out lowers the climber, and hauling in stops short of the stake" {
+  expect after(hanging(0.0), Controls { feed: 1 }, 4).at.y.is_near(2010.0, 10.0)
+  expect after(hanging(0.0), Controls { feed: -1 }, 2).at.y.is_near(575.0, 10.0)
+  expect after(hanging(0.0), Controls { feed: -1 }, 9).at.y.is_near(95.0, 15.0)
+}
+
+test "boots hold a small angle, and slip back from a large one" {
+  expect degrees_of(after(hanging(20.0), Controls {}, 5)).is_near(20.0, 0.01)
+  expect degrees_of(after(hanging(45.0), Controls {}, 20)).is_near(24.0, 1.0)
+}
+
+test "running leans the rope out to 50 degrees, and doesn't stretch it" {
+  climber = after(hanging(0.0), Controls { run: -1 }, 30)
+  expect degrees_of(climber).is_near(-50.0, 1.0)
+  expect (climber.at - Vector.of(pivot)).length().is_near(1000.0, 0.01)
+}
+
+test "a kick lets go of the face, so the climber swings back, and lands within two seconds" {
+  var climber = hanging(20.0)
+  climber.step(Controls { kick: true }, pivot, [])
+  expect after(climber, Controls {}, 1).out.is_near(345.0, 10.0)
+  landed = after(climber, Controls {}, 2)
+  expect not landed.is_airborne() and degrees_of(landed) < 0.0
+}
+
+test "the climber comes to rest on top of a spur" {
+  climber = after(hanging(0.0), Controls { feed: 1 }, 5, spurs: [block("", 1500, 1500)])
+  expect climber.at.rounded() == at(1500, 1345)
+}
