@@ -1,5 +1,5 @@
 // The rope runs from a stake at the top, round a stack of bends, to the climber at its end.
-import ./geometry { Point, Span }
+import ./geometry { Distance, Point, Span }
 import ./spur { Spur }
 import ./wrapping { Bend, Plan }
 
@@ -48,6 +48,23 @@ pub fn Rope.hung(spurs: [Spur], stake: Point, end: Point) -> Rope? {
 pub fn Rope.pivot(self) -> Bend { @bends[@bends.size - 1] }
 
 pub fn Rope.path(self) -> List<Point> { @bends.map(bend => bend.at) + [@end] }
+
+// The whole rope, while its end is `out` from the face. A kick lifts only the last length.
+pub fn Rope.spans(self, out: Distance) -> List<Span> {
+  claim result.size == @bends.size
+  claim every i, span in result { span.from == @bends[i].at }
+  claim every i in 1..result.size {
+    result[i - 1].to == result[i].from and result[i - 1].out == 0
+  }
+
+  claim result.last() == some(Span { from: @pivot().at, to: @end, out })
+
+  List.filled_by(@bends.size, i => Span {
+    from: @bends[i].at,
+    to: point_after(@bends, i, @end),
+    out: if i + 1 == @bends.size { out } else { 0 },
+  })
+}
 
 // Moves the end in a straight line. If that's refused, as it is through rock, nothing changes.
 pub fn Rope.move_to(edit self, to: Point) -> Bool {

@@ -1,0 +1,93 @@
+// One descent of one cliff, which ties the climber, the rope and the nests together.
+import ./cliff { Cliff }
+import ./climber { Climber, Controls }
+import ./geometry { Distance, Point, is_within }
+import ./nest { Pose, Watch }
+import ./rope { Rope }
+import ./sweep { Sweep }
+import ./vector { Vector }
+
+pub const reach = 170
+const first_drop = 200
+const ticks_per_footprint = 12
+
+// What the climber can do with an anchor that's within reach.
+pub type Offer = clip(anchor: Size) | unclip(anchor: Size)
+
+pub type Descent {
+  pub readonly cliff: Cliff,
+  pub readonly climber: Climber,
+  pub readonly rope: Rope,
+  pub readonly watches: List<Watch>,
+  pub readonly sweep: Sweep,
+  pub readonly trail: List<Point>,
+  pub readonly ticks: Int = 0,
+}
+
+pub fn Descent.new(cliff: Cliff) -> Descent {
+  start = Point { x: cliff.stake.x, y: cliff.stake.y + first_drop }
+  Descent {
+    cliff,
+    climber: Climber { at: Vector.of(start) },
+    rope: Rope.hung(cliff.spurs, cliff.stake, start) else panic("a spur is under the stake"),
+    watches: cliff.nests.map(nest => Watch(nest)),
+    sweep: Sweep(cliff.depth),
+    trail: [start],
+  }
+}
+
+pub fn Descent.is_over(self) -> Bool { @rope.end.y >= @cliff.depth }
+pub fn Descent.counted(self) -> Int { @watches.count(watch => watch.is_counted()) }
+pub fn Descent.flushed(self) -> Int { @watches.count(watch => watch.flush is not none) }
+
+pub fn Descent.out(self) -> Distance { @climber.out.ceil().to_int_clamped(0, 1000) }
+
+pub fn Descent.pose(self) -> Pose {
+  Pose { climber: @rope.end, out: @out(), rope: @rope.spans(@out()) }
+}
+
+pub fn Descent.offer(self) -> Offer? {
+  anchor = try @cliff.anchors.find_where(at => is_within(@rope.end, @out(), at, reach))
+  if @rope.pivot().hold == :anchor(anchor) { return :unclip(anchor) }
+  if @rope.is_clipped_to(anchor) { none } else { :clip(anchor) }
+}
+
+// Plays one tick. Nothing else changes a descent.
+pub fn Descent.advance(edit self, controls: Controls) {
+  claim if old @is_over() { identical(self, old self) }
+
+  // Every nest is judged, once, by where the climber and the whole rope have just moved to.
+  claim @watches.size == (old @watches).size
+  claim old @is_over()
+    or every i, watch in @watches { nest.follows((old @watches)[i], watch, @pose(), @ticks) }
+
+  if @is_over() { return }
+  before = @rope.path()
+  if controls.clip { @use_anchor() }
+  @move(controls)
+  after = @rope.path()
+  if after != before { @sweep.add(before, after) }
+
+  @ticks += 1
+  if @ticks % ticks_per_footprint == 0 and @trail.last() != @rope.end { @trail.push(@rope.end) }
+  pose = @pose()
+  for edit watch in @watches { watch.observe(pose, @ticks) }
+}
+
+fn Descent.use_anchor(edit self) {
+  _ = match @offer() {
+    some(:clip(anchor)) => @rope.clip(anchor, @cliff.anchors[anchor])
+    some(:unclip(anchor)) => @rope.unclip(anchor, @cliff.anchors[anchor])
+    none => false
+  }
+}
+
+// The physics proposes a step. If the rope refuses it, the climber stops short.
+fn Descent.move(edit self, controls: Controls) {
+  start = @climber.at
+  @climber.step(controls, @rope.pivot().at, @cliff.spurs)
+  to = @climber.at.rounded()
+  if to != @rope.end and not @rope.move_to(to) {
+    @climber = Climber { ..@climber, at: start, velocity: Vector {} }
+  }
+}

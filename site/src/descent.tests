@@ -1,0 +1,69 @@
+import ./helpers { at, block }
+import ./nest { Nest, ticks_per_second }
+import ./spur { Spur }
+
+const wall = Cliff {
+  name: "Test Wall",
+  advice: "",
+  depth: 3000,
+  stake: at(1500, 0),
+  nests: [Nest { name: "Ledge", at: at(1850, 800), alarm: 200, brood: :eggs(3) }],
+  anchors: [at(1450, 1200)],
+}
+
+fn play(edit descent: Descent, controls: Controls, seconds: Int) {
+  for _ in 0..seconds * ticks_per_second { descent.advance(controls) }
+}
+
+fn lower_to(edit descent: Descent, y: Int) {
+  while descent.rope.end.y < y { descent.advance(Controls { feed: 1 }) }
+  play(edit descent, Controls {}, 1)
+}
+
+test "walking past a nest doesn't count it, but stopping does" {
+  var hurried = Descent(wall), patient = Descent(wall)
+  lower_to(edit hurried, 3000)
+  expect hurried.is_over() and hurried.counted() == 0 and hurried.sweep.square_meters() == 0
+
+  lower_to(edit patient, 800)
+  play(edit patient, Controls {}, 1)
+  expect patient.counted() == 1 and patient.flushed() == 0
+}
+
+test "running sideways far below a nest drags the rope across it" {
+  var descent = Descent(wall)
+  lower_to(edit descent, 2400)
+  play(edit descent, Controls { run: 1 }, 4)
+  expect descent.watches[0].flush?.culprit == :rope
+}
+
+test "a clip or a spur below the nest keeps the same run off it" {
+  is_clipped = each(true, false)
+  spurs: List<Spur> = if is_clipped { [] } else { [block("", 1680, 1200)] }
+  var descent = Descent(Cliff { ..wall, spurs })
+  lower_to(edit descent, 1200)
+  descent.advance(Controls { clip: is_clipped })
+  lower_to(edit descent, 2400)
+  play(edit descent, Controls { run: 1 }, 4)
+  expect descent.rope.end.x > 2200 and descent.flushed() == 0
+}
+
+test "an anchor is offered only within reach, and a second press unclips it" {
+  var descent = Descent(wall)
+  descent.advance(Controls { clip: true })
+  expect descent.offer() is none and descent.rope.bends.size == 1
+  lower_to(edit descent, 1200)
+  expect descent.offer() == :clip(0)
+  descent.advance(Controls { clip: true })
+  expect descent.offer() == :unclip(0) and descent.rope.pivot().at == at(1450, 1200)
+  descent.advance(Controls { clip: true })
+  expect descent.rope.pivot().hold == :stake
+}
+
+test "a climber who clips from above an anchor settles just below it" {
+  var descent = Descent(wall)
+  lower_to(edit descent, 1050)
+  descent.advance(Controls { clip: true })
+  play(edit descent, Controls {}, 4)
+  expect 1230 < descent.rope.end.y < 1360 and descent.climber.velocity.length() < 1.0
+}
