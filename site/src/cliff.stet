@@ -1,10 +1,15 @@
 // What a cliff is made of.
 import math { tau }
 import random
+import ./climber { Axis }
 import ./geometry { Cm, Point }
 import ./nest { Nest }
 import ./spur { Spur }
 import ./vector { Vector }
+
+// One part of the warden's way down. `look` names a nest by its place in the list, and `bound` is a
+// kick, with the keys that are held until it lands.
+pub type Leg = go(x: Cm, y: Cm) | look(nest: Size) | clip | bound(run: Axis, feed: Axis)
 
 pub data Cliff {
   name: Text,
@@ -14,6 +19,7 @@ pub data Cliff {
   nests: List<Nest>,
   spurs: List<Spur> = [],
   anchors: List<Point> = [],
+  route: List<Leg> = [],
 }
 
 // A craggy spur. Its corners are unevenly spaced round an ellipse, which keeps it convex.

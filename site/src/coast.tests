@@ -1,0 +1,53 @@
+import random
+import ./climber { Controls }
+import ./descent { Descent }
+import ./geometry { side }
+import ./nest { ticks_per_second }
+import ./warden { Warden }
+
+fn wardens_descent(cliff: Cliff) -> Descent {
+  var descent = Descent(cliff), warden = Warden()
+  while not descent.is_over() and descent.ticks < 120 * ticks_per_second {
+    descent.advance(warden.decide(descent))
+  }
+
+  descent
+}
+
+test "every cliff can be surveyed in full without flushing a bird" {
+  cliff = cliffs[each(0..cliffs.size)]
+  descent = wardens_descent(cliff)
+  expect descent.is_over()
+  expect (descent.counted(), descent.flushed()) == (cliff.nests.size, 0)
+}
+
+test "every spur is convex and clockwise, round its center" {
+  for spur in cliffs.flat_map(cliff => cliff.spurs) {
+    for i, corner in spur.corners {
+      next = spur.corner_after(i)
+      expect side(corner, next, spur.center) > 0
+      expect spur.corners.count(other => side(corner, next, other) > 0) == spur.corners.size - 2
+    }
+  }
+}
+
+// The rope's own checks would stop the climber dead if the wrapping or the physics slipped.
+test "in wild play, the rope never refuses a step, and the climber stays on the cliff" {
+  cliff = cliffs[each(0..cliffs.size)]
+  var rng = random.new(each(0..6)), descent = Descent(cliff), controls = Controls {}
+  for _ in 0..90 * ticks_per_second {
+    if descent.is_over() { break }
+    if rng.chance(0.01) {
+      feed = if rng.chance(0.4) { 1 } else { rng.between(-1, 1) }
+      controls = Controls { run: rng.between(-1, 1), feed, kick: rng.chance(0.3) }
+    }
+
+    if descent.offer() is not none and rng.chance(0.02) { descent.advance(Controls { clip: true }) }
+    var unchecked = copy descent.climber
+    unchecked.step(controls, descent.rope.pivot().at, cliff.spurs)
+    descent.advance(controls)
+    expect descent.rope.end == unchecked.at.rounded()
+    expect 0 < descent.rope.end.x < 3000 and descent.rope.end.y > 0
+    expect descent.climber.velocity.length() < 2500.0
+  }
+}
