@@ -12,9 +12,19 @@ pub const sight = 240
 // A look is steady while the climber stays this close to where it began.
 pub const sway = 60
 
+// A bird gives a warning when something is this close to its alarm distance.
+const unease = 60
+
 pub type Alarm = Int where 100 <= it <= 400
 pub type Brood = eggs(Int) | chicks(Int)
 pub data Nest { name: Text, at: Point, alarm: Alarm, brood: Brood }
+
+pub fn Brood.words(self) -> Text {
+  match self {
+    :eggs(count) => count.with_noun("egg", "eggs")
+    :chicks(count) => count.with_noun("chick", "chicks")
+  }
+}
 
 // Where the climber and the rope are during one tick.
 pub data Pose { climber: Point, out: Distance, rope: List<Span> }
@@ -61,6 +71,10 @@ pub type Watch {
 pub fn Watch.new(nest: Nest) -> Watch { Watch { nest } }
 
 pub fn Watch.is_counted(self) -> Bool { @counted_at is not none }
+
+pub fn Watch.is_uneasy(self, pose: Pose) -> Bool {
+  @flush is none and pose.intruder(@nest.at, @nest.alarm + unease) is not none
+}
 
 pub fn Watch.observe(edit self, pose: Pose, tick: Int) {
   claim follows(old self, self, pose, tick)

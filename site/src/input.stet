@@ -1,0 +1,54 @@
+// Turns keys into the climber's controls.
+import ./climber { Controls }
+
+pub type Move = left | right | haul | pay_out | kick | clip
+
+// What each key is holding down, so that two of them can hold the same move.
+var held = Map<Text, Move>()
+
+// A tap can be over before the next tick, so it's kept until a tick has used it.
+var tapped = Set<Move>()
+
+// Keys go by where they are, so that W, A, S and D are together on any keyboard.
+pub table move_for(code: Str) -> Move? {
+  "ArrowLeft" or "KeyA"  => :left
+  "ArrowRight" or "KeyD" => :right
+  "ArrowUp" or "KeyW"    => :haul
+  "ArrowDown" or "KeyS"  => :pay_out
+  "Space"                => :kick
+  "KeyC" or "KeyE"       => :clip
+  else                   => none
+}
+
+pub fn press(source: Str, move: Move) {
+  @held[source] = move
+  @tapped.add(move)
+}
+
+pub fn release(source: Str) { _ = @held.swap_remove(source) }
+
+pub fn release_all() {
+  @held = Map()
+  @tapped = Set()
+}
+
+pub fn is_held(move: Move) -> Bool { @held.any((_, other) => other == move) }
+
+fn is_on(move: Move) -> Bool { is_held(move) or @tapped.has(move) }
+
+fn axis(backward: Move, forward: Move) -> climber.Axis {
+  if is_on(forward) == is_on(backward) { 0 } else if is_on(forward) { 1 } else { -1 }
+}
+
+// The controls for one tick. A held clip key acts once, or it would clip and unclip by turns.
+pub fn next_controls() -> Controls {
+  controls = Controls {
+    run: axis(:left, :right),
+    feed: axis(:haul, :pay_out),
+    kick: is_on(:kick),
+    clip: @tapped.has(:clip),
+  }
+
+  if @tapped.size > 0 { @tapped = Set() }
+  controls
+}
