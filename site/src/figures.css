@@ -10,6 +10,13 @@ path { stroke-linecap: round; stroke-linejoin: round }
 .helmet { fill: #fff; stroke: #59606d; stroke-width: 4 }
 .binoculars { stroke: #16181d; stroke-width: 17 }
 
+.oilskin { fill: #24466e }
+.face { fill: #e9b48f }
+.hull { fill: #f5efe0 }
+.gunwale { fill: none; stroke: var(--red); stroke-width: 22 }
+.oar { stroke: #8a5a2b; stroke-width: 13 }
+.wake { fill: none; stroke: #d9f0f2; stroke-width: 18 }
+
 .plumage { fill: #101218 }
 .sheen { fill: #29345a }
 .bill { fill: #f03a22 }

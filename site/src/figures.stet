@@ -75,3 +75,16 @@ pub view Clutch(brood: Brood) {
     }
   }
 }
+
+// The boatman keeps under the climber, so a descent can end anywhere along the foot of the cliff.
+pub view Boat(x: Int, y: Int) {
+  <g transform="translate({x} {y})">
+    <rect class="oilskin" x="130" y="-150" width="64" height="100" rx="24"/>
+    <circle class="face" cx="160" cy="-172" r="23"/>
+    <path class="oilskin" d="M126 -178h68q-8 -34 -34 -34t-34 34Z"/>
+    <path class="hull" d="M-270 -100Q0 -50 250 -80L224 50H-170Q-240 10 -270 -100Z"/>
+    <path class="gunwale" d="M-270 -100Q0 -50 250 -80"/>
+    <path class="oar" d="M130 -100L20 70"/>
+    <path class="wake" d="M-230 52q60 -22 120 0t120 0t120 0t120 0"/>
+  </g>
+}

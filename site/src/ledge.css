@@ -11,7 +11,7 @@ text { text-anchor: middle; font-weight: 700 }
 .uneasy .alarm { fill-opacity: .4; stroke-width: 12 }
 .flushed .alarm { fill-opacity: 0; stroke: var(--ink); stroke-width: 6; stroke-dasharray: 18 22; opacity: .5 }
 
-.whitewash { fill: #fff; opacity: .45 }
+.whitewash { stroke: #fff; stroke-width: 15; stroke-linecap: round; opacity: .35 }
 .hollow { fill: color-mix(in oklab, var(--rock), #2b2320 42%) }
 .shelf { fill: color-mix(in oklab, var(--rock), #fff 35%); stroke: color-mix(in oklab, var(--rock), #000 40%); stroke-width: 4 }
 .twigs { fill: #76502a }

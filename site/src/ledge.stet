@@ -32,10 +32,7 @@ pub view Ledge(watch: Watch, is_uneasy: Bool) {
       />
     }
     <circle class="alarm" r={@alarm}/>
-    <path
-      class="whitewash"
-      d="M-70 50l8 120l12 -110l14 170l14 -170l26 90l14 -90l22 140l12 -140l16 60l6 -70Z"
-    />
+    <path class="whitewash" d="M-62 70v52M-34 70v96M-8 70v36M26 70v70M56 70v28"/>
     <path class="hollow" d="M-112 40L-96 -48L-44 -104L30 -112L92 -62L114 40Z"/>
     <path class="shelf" d="M-128 34H130L104 68L-20 78L-106 64Z"/>
     if watch.is_counted() or @is_flushed { <Clutch brood={watch.nest.brood}/> }

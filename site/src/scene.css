@@ -3,7 +3,6 @@
   --cm: min(100vw / 3100, 100dvh / 3000);
   position: absolute;
   inset: 0;
-  background: var(--rock);
 }
 
 /* The camera slides this whole layer, so the rock doesn't have to be painted again. */

@@ -1,25 +1,31 @@
 // The cliff as the player sees it. The drawing's units are the game's centimeters.
 import ./climber { face_width }
 import ./descent { Descent }
-import ./figures { Counter }
+import ./figures { Boat, Counter }
 import ./geometry { Point }
 import ./ledge { Ledge, is_being_looked_at }
 import ./nest { Watch }
 import ./paths
+import ./rockface { water_below }
+import ./scenery { Distance, Flock, Rock }
 import ./vector { Vector }
 
 // The picture shows the climber at the same height, until the sea is this far below.
 const camera_stop = 900
 
 pub view Scene(descent: Descent) {
-  live depth = descent.cliff.depth
+  live cliff = descent.cliff
+  live depth = @cliff.depth
   live camera = descent.climber.at.y.clamp(300.0, F64(@depth - camera_stop))
   live pose = descent.pose()
 
   <div class="scene">
+    <Distance/>
+    <Flock/>
     <div class="world" style.translate="0 {-100.0 * @camera / F64(@depth)}%">
+      <Rock cliff={@cliff}/>
       <svg viewBox="0 0 {face_width} {@depth}" role="img" aria-label="The cliff">
-        for i, spur in descent.cliff.spurs key i { <path d={paths.polygon(spur.corners)}/> }
+        <Boat x={descent.rope.end.x} y={@depth + water_below}/>
         for i, watch in descent.watches key i {
           <Ledge watch={watch} is_uneasy={watch.is_uneasy(@pose)}/>
         }
