@@ -15,6 +15,7 @@ pub data Cliff {
   name: Text,
   advice: Text,
   depth: Size,
+  par_seconds: u8,
   stake: Point,
   nests: List<Nest>,
   spurs: List<Spur> = [],

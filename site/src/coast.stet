@@ -18,6 +18,7 @@ fn thrift_head() -> Cliff {
     name: "Thrift Head",
     advice: "Stop between a nest's two rings to count it. Nothing may touch the red one, and that includes the rope above you.",
     depth: 3400,
+    par_seconds: 22,
     stake: at(1500, 0),
     nests: [
       nest_at(1850, 850, "Pink Ledge", :eggs(4)),
@@ -33,6 +34,7 @@ fn anvil_cove() -> Cliff {
     name: "Anvil Cove",
     advice: "The rope catches on spurs, and all that's above the catch lies still. Choose which side to pass each one.",
     depth: 4500,
+    par_seconds: 30,
     stake: at(1200, 0),
     nests: [
       nest_at(1520, 800, "Smith's Window", :chicks(2)),
@@ -56,6 +58,7 @@ fn iron_wall() -> Cliff {
     name: "Iron Wall",
     advice: "Clip the rope to a yellow anchor, and you swing from there instead. Clip in below a nest before you run past it.",
     depth: 4800,
+    par_seconds: 35,
     stake: at(1500, 0),
     nests: [
       nest_at(1180, 700, "Left Gatepost", :eggs(3)),
@@ -78,6 +81,7 @@ fn the_leap() -> Cliff {
     name: "The Leap",
     advice: "Take a run and kick off, and you'll fly over a nest. The rope lifts with you, but only near your end.",
     depth: 5200,
+    par_seconds: 40,
     stake: at(1500, 0),
     nests: [
       nest_at(1500, 2300, "The Hurdle", :chicks(3), alarm: 170),
@@ -104,6 +108,7 @@ fn the_minster() -> Cliff {
     name: "The Minster",
     advice: "This is the great colony. Read the chart before you start, and plan where the rope will lie.",
     depth: 6000,
+    par_seconds: 45,
     stake: at(800, 0),
     nests: [
       nest_at(1120, 650, "The Belfry", :chicks(3)),

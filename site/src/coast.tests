@@ -3,6 +3,7 @@ import ./climber { Controls }
 import ./descent { Descent }
 import ./geometry { side }
 import ./nest { ticks_per_second }
+import ./survey
 import ./warden { Warden }
 
 fn wardens_descent(cliff: Cliff) -> Descent {
@@ -14,11 +15,12 @@ fn wardens_descent(cliff: Cliff) -> Descent {
   descent
 }
 
-test "every cliff can be surveyed in full without flushing a bird" {
+test "every cliff can be surveyed in full, within par, without flushing a bird" {
   cliff = cliffs[each(0..cliffs.size)]
   descent = wardens_descent(cliff)
   expect descent.is_over()
   expect (descent.counted(), descent.flushed()) == (cliff.nests.size, 0)
+  expect survey.stars(descent) == 3
 }
 
 test "every spur is convex and clockwise, round its center" {

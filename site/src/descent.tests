@@ -6,6 +6,7 @@ const wall = Cliff {
   name: "Test Wall",
   advice: "",
   depth: 3000,
+  par_seconds: 20,
   stake: at(1500, 0),
   nests: [Nest { name: "Ledge", at: at(1850, 800), alarm: 200, brood: :eggs(3) }],
   anchors: [at(1450, 1200)],
