@@ -1,6 +1,7 @@
 // Down Past the Choughs: a game about counting nests from a rope.
 import ./game
 import ./input
+import ./report { Report }
 import ./scene { Scene }
 
 fn key_down(event: KeyEvent) {
@@ -17,5 +18,6 @@ view Page() {
     on.keyup={input.release(event.code)}
   >
     <Scene descent={game.descent}/>
+    if game.descent.is_over() { <Report descent={game.descent}/> }
   </main>
 }

@@ -13,6 +13,12 @@ const longest_frame_ms = 100.0
 pub var cliff_index = 0
 pub var descent = Descent(cliffs[0])
 
+pub fn start(index: Int) {
+  @cliff_index = index
+  @descent = Descent(cliffs[index])
+  input.release_all()
+}
+
 task run {
   run while not @descent.is_over()
 

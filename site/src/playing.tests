@@ -1,5 +1,5 @@
 // Helpers for the tests that play the game in a page.
-import test_tabs { BrowserTab, css, wait }
+import test_tabs { BrowserTab, becomes_true, css, open_tab, wait }
 
 // The corners of a path that's made of straight lines.
 pub fn points_of(tab: BrowserTab, selector: Str) -> List<(Int, Int)> {
@@ -18,4 +18,24 @@ pub fn hold(tab: BrowserTab, key: Str, time: Duration) {
   tab.key_down(key)
   wait(time)
   tab.key_up(key)
+}
+
+pub fn open_game() -> BrowserTab {
+  tab = open_tab("/")
+  tab.set_frame_rate(20)
+  tab
+}
+
+// Pays out rope until the climber is at least this far down, and comes to a stop.
+pub fn lower_to(tab: BrowserTab, y: Int) {
+  tab.key_down("down")
+  while rope_end(tab).1 < y { wait(50ms) }
+  tab.key_up("down")
+  wait(500ms)
+}
+
+pub fn finish(tab: BrowserTab) {
+  tab.key_down("down")
+  expect becomes_true(60s, () => tab.count(css(".report")) == 1)
+  tab.key_up("down")
 }

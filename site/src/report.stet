@@ -1,0 +1,96 @@
+// The finished survey.
+import icons { Icon }
+import widgets/dialog
+import ./chart { Chart, Traces }
+import ./coast { cliffs }
+import ./descent { Descent }
+import ./game
+import ./nest { Watch }
+import ./survey { Stars }
+
+pub view Report(descent: Descent) {
+  live stars = survey.stars(descent)
+  live story = survey.rope_story(descent.rope)
+
+  <dialog.AlertDialog class="report" aria-label="Survey" on.close={game.start(game.cliff_index)}>
+    <div class="pages">
+      <figure>
+        <div class="drawing">
+          <Chart descent={descent} label="A map of the area that the rope swept">
+            <Traces descent={descent}/>
+          </Chart>
+        </div>
+        <figcaption>
+          <span><i class="key-swept"></i>"Swept by the rope"</span>
+          <span><i class="key-trail"></i>"Way down"</span>
+        </figcaption>
+      </figure>
+      <div class="notes">
+        <header>
+          <p class="eyebrow">"Chough survey"</p>
+          // The focus starts here, so that a key that's still held can't press a button.
+          <h2 tabindex="-1" autofocus>{descent.cliff.name}</h2>
+          <p class="verdict"><StarRow stars={@stars}/>{survey.verdict(@stars)}</p>
+        </header>
+        <dl class="figures">
+          <Figure label="Counted" goal="★ every nest">
+            "{descent.counted()} of {descent.watches.size}"
+          </Figure>
+          <Figure label="Flushed" goal="★★ and none">{descent.flushed()}</Figure>
+          <Figure label="Time" goal="★★★ in {descent.cliff.par_seconds} s">
+            {survey.clock(descent.ticks)}
+          </Figure>
+          <Figure label="Swept" goal="by the rope">"{descent.sweep.square_meters()} m²"</Figure>
+        </dl>
+        <ol class="nests">
+          for i, watch in descent.watches key i { <Entry watch={watch} number={i + 1}/> }
+        </ol>
+        <p class="totals"><b>"In all: "</b>"{survey.totals(descent.watches)}."</p>
+        <p class="story">
+          <b>"The rope "</b>
+          if @story.is_empty() {
+            "hung from the stake all the way."
+          } else {
+            "{@story.join(", ")}."
+          }
+        </p>
+      </div>
+      <Choices is_good={@stars >= 2}/>
+    </div>
+  </dialog.AlertDialog>
+}
+
+view Choices(is_good: Bool) {
+  live next = game.cliff_index + 1
+  live can_go_on = @next < cliffs.size
+
+  <footer>
+    <button class.primary={not (is_good and @can_go_on)} on.click={game.start(game.cliff_index)}>
+      "Go again"
+    </button>
+    if @can_go_on {
+      <button class.primary={is_good} on.click={game.start(@next)}>"Next cliff"</button>
+    }
+  </footer>
+}
+
+view Figure(label: Str, goal: Str, children: view()) {
+  <div><dt>{label}</dt><dd class="amount">children()</dd><dd class="goal">{goal}</dd></div>
+}
+
+view Entry(watch: Watch, number: Int) {
+  <li>
+    <span class="badge-number" class.filled={watch.is_counted()}>{number}</span>
+    <b class="nest-name">{watch.nest.name}</b>
+    <span class="finding">{survey.finding(watch)}</span>
+    if survey.disturbance(watch) is some(words) { <span class="disturbance">{words}</span> }
+  </li>
+}
+
+pub view StarRow(stars: Stars) {
+  <span class="stars" role="img" aria-label="{stars} of 3 stars">
+    for i in 0..3 {
+      <span class.earned={i < stars}><Icon name={icons.star}/></span>
+    }
+  </span>
+}
