@@ -1,5 +1,6 @@
 // Down Past the Choughs: a game about counting nests from a rope.
 import ./game
+import ./hud { Hud, Pad }
 import ./input
 import ./report { Report }
 import ./scene { Scene }
@@ -18,6 +19,8 @@ view Page() {
     on.keyup={input.release(event.code)}
   >
     <Scene descent={game.descent}/>
+    <Hud descent={game.descent}></Hud>
+    <Pad offer={game.descent.offer()} has_anchors={game.descent.cliff.anchors.size > 0}/>
     if game.descent.is_over() { <Report descent={game.descent}/> }
   </main>
 }

@@ -1,9 +1,9 @@
-// Turns keys into the climber's controls.
+// Turns keys and fingers into the climber's controls.
 import ./climber { Controls }
 
 pub type Move = left | right | haul | pay_out | kick | clip
 
-// What each key is holding down, so that two of them can hold the same move.
+// What each key or finger is holding down, so that two of them can hold the same move.
 var held = Map<Text, Move>()
 
 // A tap can be over before the next tick, so it's kept until a tick has used it.

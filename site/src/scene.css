@@ -29,3 +29,4 @@
 .ring-edge { fill: none; stroke: var(--ink); stroke-width: 25 }
 .ring { fill: none; stroke: var(--anchor); stroke-width: 15 }
 .bolt { fill: #dfe3e8; stroke: var(--ink); stroke-width: 6 }
+.within-reach { fill: none; stroke: var(--anchor); stroke-width: 16 }

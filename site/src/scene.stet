@@ -1,6 +1,6 @@
 // The cliff as the player sees it. The drawing's units are the game's centimeters.
 import ./climber { face_width }
-import ./descent { Descent }
+import ./descent { Descent, reach }
 import ./figures { Boat, Counter }
 import ./geometry { Point }
 import ./ledge { Ledge, is_being_looked_at }
@@ -34,6 +34,9 @@ pub view Scene(descent: Descent) {
           <Anchor at={anchor} is_clipped={descent.rope.is_clipped_to(i)}/>
         }
         <Abseiler descent={descent}/>
+        if descent.offer() is some(:clip(anchor)) {
+          <circle class="within-reach" transform={paths.move_to(@cliff.anchors[anchor])} r={reach}/>
+        }
       </svg>
     </div>
   </div>

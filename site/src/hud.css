@@ -1,0 +1,75 @@
+.panel { border-radius: .75rem; background: var(--paper); box-shadow: 0 2px 12px #0003 }
+
+.bar { position: absolute; inset: .75rem .75rem auto; display: flex; justify-content: space-between; align-items: start; gap: .5rem }
+
+.tally { padding: .55rem .9rem }
+h1 { margin: 0; font-size: 1.15rem }
+dl { display: flex; gap: 1rem; margin: 0 }
+dt { font-size: .7rem; color: #655f50; white-space: nowrap }
+dd { margin: 0; font-weight: 700; font-variant-numeric: tabular-nums; white-space: nowrap }
+.bad dd { color: var(--red) }
+.time { min-width: 3.2rem }
+
+.overview { position: absolute; top: 4.25rem; right: .75rem; width: clamp(6rem, min(12vw, 24dvh), 12rem); padding: .5rem }
+.overview p { margin: .3rem 0 0; font-size: .72rem; text-align: center }
+.overview b { display: block }
+
+.advice {
+  position: absolute;
+  top: 6.5rem;
+  left: 50%;
+  width: min(30rem, 100vw - 1.5rem);
+  margin: 0;
+  padding: .8rem 1.2rem;
+  translate: -50%;
+  font: 1.15rem/1.35 var(--font-heading);
+  text-align: center;
+}
+
+.pad { position: absolute; inset: auto .75rem .75rem; display: flex; justify-content: center; gap: .4rem; user-select: none; -webkit-user-select: none }
+
+.control {
+  display: flex;
+  align-items: center;
+  justify-content: center;
+  gap: .45rem;
+  width: auto;
+  padding: .4rem .7rem .4rem .45rem;
+  border-radius: .6rem;
+  background: #1b2029c4;
+  color: #fff;
+  font-size: .85rem;
+  white-space: nowrap;
+  touch-action: none;
+}
+
+.control:not(.ready) { opacity: .55 }
+.control.clip.ready { background: var(--anchor); color: var(--ink) }
+.control.down { background: var(--rope) }
+.cap { min-width: 1.6rem; padding: .1rem .4rem; border-radius: .3rem; background: var(--paper); color: var(--ink); font-weight: 700; text-align: center }
+.symbol { display: none }
+
+/* A tall, narrow screen already shows most of the cliff, and has no room beside it. */
+@media (orientation: portrait) {
+  .overview { display: none }
+}
+
+@media (height < 30rem) {
+  .advice { top: .75rem; width: 42vw; padding: .5rem .75rem; font-size: .9rem }
+}
+
+/* Running goes under the left thumb, and the rope under the right. */
+@media (pointer: coarse), (width < 44rem) {
+  .pad { display: grid; grid-template: "clip . . . haul" 3.5rem "left right . kick pay" 3.5rem / 4rem 4rem 1fr 4rem 4rem }
+  .control { flex-direction: column; gap: 0; padding: 0; font-size: .7rem }
+  .cap { display: none }
+  .symbol { display: block; font-size: 1.3rem; line-height: 1.1 }
+  .left { grid-area: left }
+  .right { grid-area: right }
+  .pay_out { grid-area: pay }
+  .haul { grid-area: haul }
+  .kick { grid-area: kick }
+  .clip { grid-area: clip }
+  .overview { width: 15dvh }
+  .overview p { display: none }
+}
