@@ -1,10 +1,10 @@
-import test_tabs { css, open_tab, wait }
-import ./playing { hold, points_of, rope_end }
+import test_tabs { css, wait }
+import ./playing { hold, open_game, points_of, rope_end }
 
 with test_tabs
 
 test "the rope is drawn from the stake to the climber, who moves while a key is held" {
-  tab = open_tab("/")
+  tab = open_game()
   expect points_of(tab, ".rope") == [(1500, 0), (1500, 200)]
   hold(tab, each("down", "s"), 2s)
   wait(500ms)
@@ -17,7 +17,7 @@ test "the rope is drawn from the stake to the climber, who moves while a key is 
 }
 
 test "stopping beside a nest shows what's in it" {
-  tab = open_tab("/")
+  tab = open_game()
   hold(tab, "down", 2500ms)
   wait(1s)
   expect tab.count(css(".look")) == 1 and tab.count(css(".egg")) == 0
@@ -26,7 +26,7 @@ test "stopping beside a nest shows what's in it" {
 }
 
 test "a bird gives a warning before it flushes" {
-  tab = open_tab("/")
+  tab = open_game()
   hold(tab, "down", 2500ms)
   expect tab.count(css(".uneasy")) == 0
   hold(tab, "right", 700ms)

@@ -4,46 +4,94 @@ import ./coast { cliffs }
 import ./descent { Descent }
 import ./input
 import ./nest { ticks_per_second }
+import ./warden { Warden }
 
 const tick_ms = 1000.0 / F64(ticks_per_second)
 
 // A slow or hidden tab gets few frames, so a longer gap than this slows the game down.
 const longest_frame_ms = 100.0
 
+pub type Screen = title | climbing | paused | survey
+
+pub var screen = Screen.title
 pub var cliff_index = 0
 pub var descent = Descent(cliffs[0])
 
-pub fn start(index: Int) {
+// While there's a warden, the warden has the rope. That's always so behind the title.
+var warden: Warden? = Warden()
+
+pub live is_watching = @warden is not none
+
+live is_moving = match @screen {
+  :title => not @prefers_stillness
+  :climbing => true
+  :paused | :survey => false
+}
+
+var prefers_stillness = Window.matches_media("(prefers-reduced-motion: reduce)")
+
+fn begin(index: Int, screen: Screen, warden: Warden?) {
   @cliff_index = index
   @descent = Descent(cliffs[index])
+  @screen = screen
+  @warden = warden
   input.release_all()
 }
 
+pub fn start(index: Int) { begin(index, :climbing, none) }
+pub fn restart() { start(@cliff_index) }
+pub fn watch_warden() { begin(@cliff_index, :climbing, Warden()) }
+pub fn show_title() { begin(@cliff_index, :title, Warden()) }
+
+pub fn pause() {
+  if @screen == :climbing { @screen = :paused }
+  input.release_all()
+}
+
+pub fn resume() {
+  if @screen == :paused { @screen = :climbing }
+}
+
 task run {
-  run while not @descent.is_over()
+  run while @is_moving
 
   var last_frame = await Window.next_frame(), owed_ms = 0.0
   loop {
     now = await Window.next_frame()
     owed_ms += min(now - last_frame, longest_frame_ms)
     last_frame = now
-    while owed_ms >= tick_ms {
+    while owed_ms >= tick_ms and @screen != :survey {
       owed_ms -= tick_ms
       tick()
     }
   }
 }
 
-// The clock doesn't start until the player first moves.
 fn tick() {
-  controls = input.next_controls()
-  if @descent.ticks > 0 or controls != Controls {} { @descent.advance(controls) }
+  controls = if edit @warden is some(warden) {
+    warden.decide(@descent)
+  } else {
+    input.next_controls()
+  }
+
+  // The clock doesn't start until the first move.
+  if @descent.ticks == 0 and controls == Controls {} { return }
+  @descent.advance(controls)
+  if @descent.is_over() { reach_the_boat() }
 }
 
-// A key that's let go in another window is never reported.
-task release_keys {
+fn reach_the_boat() {
+  if @screen == :title {
+    begin((@cliff_index + 1) % cliffs.size, :title, Warden())
+  } else {
+    @screen = :survey
+  }
+}
+
+// A key that's let go in another window is never reported, so leaving pauses the game.
+task pause_when_left {
   loop {
     await Window.wait_for(["blur"])
-    input.release_all()
+    pause()
   }
 }

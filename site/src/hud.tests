@@ -1,5 +1,5 @@
 import test_tabs { css, wait }
-import ./playing { finish, hold, lower_to, open_game, points_of, rope_end }
+import ./playing { hold, lower_to, open_game, points_of, rope_end }
 
 with test_tabs
 
@@ -17,9 +17,7 @@ test "the advice shows, and the clock waits, until the first move" {
 }
 
 test "the overview shows the same rope as the cliff, and names the spur that it's on" {
-  tab = open_game()
-  finish(tab)
-  tab.click("Next cliff")
+  tab = open_game("Anvil Cove")
   lower_to(tab, 2400)
   expect tab.texts(css(".overview b")) == ["the stake"]
   hold(tab, "right", 1500ms)

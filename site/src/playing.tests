@@ -20,9 +20,10 @@ pub fn hold(tab: BrowserTab, key: Str, time: Duration) {
   tab.key_up(key)
 }
 
-pub fn open_game() -> BrowserTab {
+pub fn open_game(cliff: Str = "Thrift Head") -> BrowserTab {
   tab = open_tab("/")
   tab.set_frame_rate(20)
+  tab.click(cliff)
   tab
 }
 

@@ -12,7 +12,7 @@ pub view Report(descent: Descent) {
   live stars = survey.stars(descent)
   live story = survey.rope_story(descent.rope)
 
-  <dialog.AlertDialog class="report" aria-label="Survey" on.close={game.start(game.cliff_index)}>
+  <dialog.AlertDialog class="report" aria-label="Survey" on.close={game.show_title()}>
     <div class="pages">
       <figure>
         <div class="drawing">
@@ -27,7 +27,9 @@ pub view Report(descent: Descent) {
       </figure>
       <div class="notes">
         <header>
-          <p class="eyebrow">"Chough survey"</p>
+          <p class="eyebrow">
+            if game.is_watching { "The warden's survey" } else { "Chough survey" }
+          </p>
           // The focus starts here, so that a key that's still held can't press a button.
           <h2 tabindex="-1" autofocus>{descent.cliff.name}</h2>
           <p class="verdict"><StarRow stars={@stars}/>{survey.verdict(@stars)}</p>
@@ -55,7 +57,7 @@ pub view Report(descent: Descent) {
           }
         </p>
       </div>
-      <Choices is_good={@stars >= 2}/>
+      <Choices is_good={@stars >= 2 and not game.is_watching}/>
     </div>
   </dialog.AlertDialog>
 }
@@ -65,8 +67,12 @@ view Choices(is_good: Bool) {
   live can_go_on = @next < cliffs.size
 
   <footer>
-    <button class.primary={not (is_good and @can_go_on)} on.click={game.start(game.cliff_index)}>
-      "Go again"
+    <button class="ghost" on.click={game.show_title()}>"All cliffs"</button>
+    if not game.is_watching {
+      <button class="ghost" on.click={game.watch_warden()}>"Watch the warden"</button>
+    }
+    <button class.primary={not (is_good and @can_go_on)} on.click={game.restart()}>
+      if game.is_watching { "My turn" } else { "Go again" }
     </button>
     if @can_go_on {
       <button class.primary={is_good} on.click={game.start(@next)}>"Next cliff"</button>

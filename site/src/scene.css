@@ -8,8 +8,8 @@
 /* The camera slides this whole layer, so the rock doesn't have to be painted again. */
 .world {
   position: absolute;
-  top: 48%;
-  left: calc(50% - 1500 * var(--cm));
+  top: var(--eye-level, 48%);
+  left: calc(var(--cliff-middle, 50%) - 1500 * var(--cm));
   width: calc(3000 * var(--cm));
   will-change: translate;
 }

@@ -24,7 +24,7 @@ pub table verdict(stars: Stars) -> Str {
   0 => "There are gaps in the count."
   1 => "A full count, but the birds noticed."
   2 => "A full count, and not a feather ruffled."
-  3 => "The warden couldn't have done it better."
+  3 => "Every nest, every bird calm, and within par."
 }
 
 // This rounds up, so that a time that's over par never looks as if it's on it.

@@ -1,0 +1,49 @@
+// The title, and the menu that shows while the game is paused.
+import widgets/dialog
+import ./coast { cliffs }
+import ./figures { Chough }
+import ./game
+
+pub view Title() {
+  <section class="title" aria-label="Choose a cliff">
+    <header>
+      <svg viewBox="-90 -100 195 118" aria-hidden="true"><Chough/></svg>
+      <h1>"Down Past the Choughs"</h1>
+    </header>
+    <p class="pitch">
+      "Bound down a sea cliff and count the nests of the red-billed crow. Mind your rope: all of it swings when you do."
+    </p>
+    <ol>
+      for i, cliff in cliffs key i {
+        <li>
+          <button
+            class="plain cliff"
+            aria-label={cliff.name}
+            autofocus={i == 0}
+            on.click={game.start(i)}
+          >
+            <span class="swatch cliff-{i}">{i + 1}</span>
+            <span class="name">
+              {cliff.name}
+              <small>"{cliff.depth / 100} m, {cliff.nests.size} nests"</small>
+            </span>
+          </button>
+        </li>
+      }
+    </ol>
+    <p class="aside">"A chough is a " <i>"chuff"</i> ". Pick a cliff to begin."</p>
+  </section>
+}
+
+pub view Paused() {
+  <dialog.Dialog class="paused" aria-label="Paused" on.close={game.resume()}>
+    <h2>"Hanging about"</h2>
+    <p>{game.descent.cliff.advice}</p>
+    <div class="stack">
+      <button class="primary" autofocus on.click={game.resume()}>"Carry on"</button>
+      <button on.click={game.restart()}>"Start from the top"</button>
+      <button on.click={game.watch_warden()}>"Watch the warden"</button>
+      <button on.click={game.show_title()}>"All cliffs"</button>
+    </div>
+  </dialog.Dialog>
+}

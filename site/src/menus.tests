@@ -1,0 +1,70 @@
+import test_tabs { becomes_true, css, open_tab, wait }
+import ./playing { hold, lower_to, open_game, points_of, rope_end }
+
+with test_tabs
+
+test "behind the title, the warden goes down one cliff after another, whatever keys are pressed" {
+  tab = open_tab("/")
+  tab.set_frame_rate(10)
+  expect tab.texts(css(".cliff small"))[..2] == ["34 m, 3 nests", "45 m, 4 nests"]
+  hold(tab, "right", 5s)
+  expect tab.texts(css(".tag")) == ["✓ 4 eggs"] and tab.count(css(".flushed")) == 0
+  wait(13s)
+  expect tab.count(css(".ledge")) == 4 and tab.count(css(".report")) == 0
+
+  tab.click("Iron Wall")
+  wait(1s)
+  expect points_of(tab, ".rope") == [(1500, 0), (1500, 200)] and tab.count(css(".ledge")) == 5
+}
+
+test "a pause stops the clock and the climber, and forgets the keys that were held" {
+  tab = open_game()
+  tab.key_down("down")
+  wait(1s)
+  tab.press(each("p", "escape"))
+  tab.key_up("down")
+  (end, figures) = (rope_end(tab), tab.texts(css(".tally dd")))
+  wait(2s)
+  expect rope_end(tab) == end and tab.texts(css(".tally dd")) == figures
+
+  tab.click("Carry on")
+  wait(2s)
+  expect rope_end(tab).1 < end.1 + 40 and tab.texts(css(".tally dd")) != figures
+}
+
+test "R starts the cliff again" {
+  tab = open_game()
+  lower_to(tab, 830)
+  hold(tab, "right", 2s)
+  expect tab.count(css(".flushed")) == 1
+  tab.press("r")
+  expect rope_end(tab) == (1500, 200) and tab.texts(css(".tally dd")) == ["0 of 3", "0", "0.0 s"]
+}
+
+test "C clips once however long it's held, and unclips when it's pressed again" {
+  tab = open_game("Iron Wall")
+  tab.press("c")
+  lower_to(tab, 1620)
+  expect tab.count(css(".within-reach")) == 1 and tab.count(css(".clipped")) == 0
+  hold(tab, "c", 1s)
+  expect points_of(tab, ".rope")[1] == (1480, 1650) and tab.count(css(".clipped")) == 1
+  expect tab.texts(css(".overview b")) == ["anchor A"] and tab.is_visible("Unclip")
+  hold(tab, "c", 100ms)
+  expect points_of(tab, ".rope").size == 2 and tab.count(css(".clipped")) == 0
+}
+
+test "the warden shows a clean way down, and then hands over the rope" {
+  tab = open_game("Anvil Cove")
+  tab.click("Pause")
+  tab.click("Watch the warden")
+  expect becomes_true(40s, () => tab.is_visible("The warden's survey"))
+  expect tab.texts(css(".amount"))[..2] == ["4 of 4", "0"]
+  expect tab.texts(css(".totals")) == ["In all: 7 eggs and 6 chicks."]
+  expect tab.texts(css(".story"))
+    == ["The rope caught on the Anvil, came off the Anvil, caught on the Tooth."]
+  expect tab.attribute(css(".report .stars"), "aria-label") == "3 of 3 stars"
+
+  tab.click("My turn")
+  wait(1s)
+  expect rope_end(tab) == (1200, 200)
+}
