@@ -16,7 +16,7 @@ fn nest_at(x: Cm, y: Cm, name: Str, brood: Brood, alarm: Alarm = 200) -> Nest {
 fn thrift_head() -> Cliff {
   Cliff {
     name: "Thrift Head",
-    advice: "Stop between a nest's two rings to count it. Nothing may touch the red one, and that includes the rope above you.",
+    advice: "Go down to the boat, and stop inside each white ring to count its nest. Stay out of the red rings, and keep your rope out too.",
     depth: 3400,
     par_seconds: 22,
     stake: at(1500, 0),
@@ -56,7 +56,7 @@ fn anvil_cove() -> Cliff {
 fn iron_wall() -> Cliff {
   Cliff {
     name: "Iron Wall",
-    advice: "Clip the rope to a yellow anchor, and you swing from there instead. Clip in below a nest before you run past it.",
+    advice: "Clip to a yellow anchor, and you swing from there. Once you're past a nest, that keeps the rope off it.",
     depth: 4800,
     par_seconds: 35,
     stake: at(1500, 0),
@@ -106,7 +106,7 @@ fn the_leap() -> Cliff {
 fn the_minster() -> Cliff {
   Cliff {
     name: "The Minster",
-    advice: "This is the great colony. Read the chart before you start, and plan where the rope will lie.",
+    advice: "This is the great colony. You'll need spurs and anchors both, so think where the rope will lie.",
     depth: 6000,
     par_seconds: 45,
     stake: at(800, 0),

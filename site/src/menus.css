@@ -26,6 +26,7 @@ li { margin: 0 }
 small { display: block; font-weight: 400; color: #655f50 }
 
 .paused { width: min(22rem, 100vw - 1.5rem); background: var(--paper); color: var(--ink) }
+h2 { font: 700 1.6rem var(--font-heading) }
 .paused .stack { --gap: .5rem; align-items: stretch }
 .paused button { width: 100% }
 

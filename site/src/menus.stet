@@ -31,7 +31,7 @@ pub view Title() {
         </li>
       }
     </ol>
-    <p class="aside">"A chough is a " <i>"chuff"</i> ". Pick a cliff to begin."</p>
+    <p class="aside">"Pick a cliff to begin. And it's pronounced " <i>"chuff"</i> "."</p>
   </section>
 }
 

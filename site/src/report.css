@@ -11,7 +11,7 @@ figcaption i { display: inline-block; width: 1.2rem; margin-right: .4rem; vertic
 .notes { display: flex; flex-direction: column; gap: .8rem; padding: 1.5rem 1.75rem 0; overflow: auto; min-height: 0 }
 .notes p, h2 { margin: 0 }
 .eyebrow { color: var(--red); font-size: .75rem; font-weight: 700; letter-spacing: .12em; text-transform: uppercase }
-h2 { font-size: 2.1rem; outline: none }
+h2 { font: 700 2.1rem/1.2 var(--font-heading); outline: none }
 .verdict { display: flex; flex-wrap: wrap; align-items: center; gap: .2rem .6rem; font: italic 1.1rem var(--font-heading) }
 
 .stars { display: inline-flex; gap: .1em; color: #a39a83 }
@@ -39,5 +39,6 @@ footer { display: flex; flex-wrap: wrap; justify-content: end; gap: .5rem; margi
   .amount { font-size: 1.25rem }
   figure { order: 1; border: 0; padding: .75rem 1rem }
   .drawing { height: 24rem }
+  footer button { flex: 1 1 40% }
   footer { order: 2; position: sticky; bottom: 0; padding: .75rem 1rem; border-top: 1px solid #d9cfb6 }
 }

@@ -57,13 +57,18 @@ pub fn totals(watches: [Watch]) -> Text {
   "{eggs.with_noun("egg", "eggs")} and {chicks.with_noun("chick", "chicks")}"
 }
 
-// The rope's log in words. Going round several corners of one spur is told as one catch.
+// The rope's log in words. Going round several corners of one spur is told as one catch, and so is
+// coming off it and going straight back on.
 pub fn rope_story(rope: Rope) -> List<Text> {
   var story = List<Text>(), holds = List<Hold>()
   for change in rope.log {
     match change {
       :made(bend) => {
-        if holds.last() is some(last) and last != bend.hold { story.push(taking(rope, bend.hold)) }
+        if holds.last() is some(last) and last != bend.hold {
+          is_back_on = story.last() == leaving(rope, bend.hold)
+          if is_back_on { _ = story.pop() } else { story.push(taking(rope, bend.hold)) }
+        }
+
         holds.push(bend.hold)
       }
       :undone(bend) => {

@@ -34,6 +34,7 @@ test "the rope's story tells each catch once, in order" {
     expect rope.move_to(to)
   }
 
+  expect rope.move_to(at(400, 1500)) and rope.move_to(at(900, 1500))
   expect rope.clip(1, at(900, 1550)) and rope.unclip(1, at(900, 1550)) and rope.move_to(at(0, 1500))
   expect rope_story(rope) == [
     "caught on the Anvil", "caught on the Tooth", "clipped to anchor B",
