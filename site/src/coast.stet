@@ -18,7 +18,7 @@ fn thrift_head() -> Cliff {
     name: "Thrift Head",
     advice: "Go down to the boat, and stop inside each white ring to count its nest. Stay out of the red rings, and keep your rope out too.",
     depth: 3400,
-    par_seconds: 22,
+    par_seconds: 25,
     stake: at(1500, 0),
     nests: [
       nest_at(1850, 850, "Pink Ledge", :eggs(4)),
@@ -34,7 +34,7 @@ fn anvil_cove() -> Cliff {
     name: "Anvil Cove",
     advice: "The rope catches on spurs, and all that's above the catch lies still. Choose which side to pass each one.",
     depth: 4500,
-    par_seconds: 30,
+    par_seconds: 33,
     stake: at(1200, 0),
     nests: [
       nest_at(1520, 800, "Smith's Window", :chicks(2)),
@@ -58,7 +58,7 @@ fn iron_wall() -> Cliff {
     name: "Iron Wall",
     advice: "Clip to a yellow anchor, and you swing from there. Once you're past a nest, that keeps the rope off it.",
     depth: 4800,
-    par_seconds: 35,
+    par_seconds: 38,
     stake: at(1500, 0),
     nests: [
       nest_at(1180, 700, "Left Gatepost", :eggs(3)),
@@ -81,7 +81,7 @@ fn the_leap() -> Cliff {
     name: "The Leap",
     advice: "Take a run and kick off, and you'll fly over a nest. The rope lifts with you, but only near your end.",
     depth: 5200,
-    par_seconds: 40,
+    par_seconds: 45,
     stake: at(1500, 0),
     nests: [
       nest_at(1500, 2300, "The Hurdle", :chicks(3), alarm: 170),
@@ -108,7 +108,7 @@ fn the_minster() -> Cliff {
     name: "The Minster",
     advice: "This is the great colony. You'll need spurs and anchors both, so think where the rope will lie.",
     depth: 6000,
-    par_seconds: 45,
+    par_seconds: 50,
     stake: at(800, 0),
     nests: [
       nest_at(1120, 650, "The Belfry", :chicks(3)),

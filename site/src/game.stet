@@ -1,9 +1,12 @@
 // The state of the game, and the loop that runs it.
+import storage
 import ./climber { Controls }
 import ./coast { cliffs }
 import ./descent { Descent }
 import ./input
+import ./logbook { Best, Logbook }
 import ./nest { ticks_per_second }
+import ./survey
 import ./warden { Warden }
 
 const tick_ms = 1000.0 / F64(ticks_per_second)
@@ -21,6 +24,12 @@ pub var descent = Descent(cliffs[0])
 var warden: Warden? = Warden()
 
 pub live is_watching = @warden is not none
+
+live saved = storage.slot("logbook", Logbook {})
+pub live logbook = @saved.value
+
+// Whether the survey that's showing went into the logbook.
+pub var is_best = false
 
 live is_moving = match @screen {
   :title => not @prefers_stillness
@@ -83,9 +92,13 @@ fn tick() {
 fn reach_the_boat() {
   if @screen == :title {
     begin((@cliff_index + 1) % cliffs.size, :title, Warden())
-  } else {
-    @screen = :survey
+    return
   }
+
+  @screen = :survey
+  name = @descent.cliff.name
+  attempt = Best { stars: survey.stars(@descent), ticks: u32(@descent.ticks) }
+  @is_best = not @is_watching and @saved.change(book => book.enter(name, attempt))
 }
 
 // A key that's let go in another window is never reported, so leaving pauses the game.

@@ -23,6 +23,7 @@ li { margin: 0 }
 .cliff:hover { box-shadow: inset 0 0 0 2px var(--red) }
 .swatch { width: 2.5rem; border-radius: .4rem; background: linear-gradient(100deg, var(--rock) 72%, #0000 73%), linear-gradient(var(--sky), var(--haze) 55%, var(--sea) 55%); font: 700 1.2rem/2.5rem var(--font-heading); text-indent: .65rem }
 .name { flex: 1; font-weight: 700; line-height: 1.25 }
+.record { line-height: 1.1; text-align: right }
 small { display: block; font-weight: 400; color: #655f50 }
 
 .paused { width: min(22rem, 100vw - 1.5rem); background: var(--paper); color: var(--ink) }

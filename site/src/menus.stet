@@ -3,8 +3,12 @@ import widgets/dialog
 import ./coast { cliffs }
 import ./figures { Chough }
 import ./game
+import ./report { StarRow }
+import ./survey
 
 pub view Title() {
+  live suggested = cliffs.find_where(cliff => game.logbook.stars(cliff.name) < 2) else 0
+
   <section class="title" aria-label="Choose a cliff">
     <header>
       <svg viewBox="-90 -100 195 118" aria-hidden="true"><Chough/></svg>
@@ -19,13 +23,19 @@ pub view Title() {
           <button
             class="plain cliff"
             aria-label={cliff.name}
-            autofocus={i == 0}
+            autofocus={i == @suggested}
             on.click={game.start(i)}
           >
             <span class="swatch cliff-{i}">{i + 1}</span>
             <span class="name">
               {cliff.name}
               <small>"{cliff.depth / 100} m, {cliff.nests.size} nests"</small>
+            </span>
+            <span class="record">
+              <StarRow stars={game.logbook.stars(cliff.name)}/>
+              if game.logbook.bests.get(cliff.name) is some(best) {
+                <small class="best">{survey.clock(best.ticks)}</small>
+              }
             </span>
           </button>
         </li>

@@ -11,6 +11,7 @@ figcaption i { display: inline-block; width: 1.2rem; margin-right: .4rem; vertic
 .notes { display: flex; flex-direction: column; gap: .8rem; padding: 1.5rem 1.75rem 0; overflow: auto; min-height: 0 }
 .notes p, h2 { margin: 0 }
 .eyebrow { color: var(--red); font-size: .75rem; font-weight: 700; letter-spacing: .12em; text-transform: uppercase }
+.new-best { float: right; padding: .1rem .6rem; border-radius: 1rem; background: var(--anchor); color: var(--ink) }
 h2 { font: 700 2.1rem/1.2 var(--font-heading); outline: none }
 .verdict { display: flex; flex-wrap: wrap; align-items: center; gap: .2rem .6rem; font: italic 1.1rem var(--font-heading) }
 

@@ -29,6 +29,7 @@ pub view Report(descent: Descent) {
         <header>
           <p class="eyebrow">
             if game.is_watching { "The warden's survey" } else { "Chough survey" }
+            if game.is_best { <span class="new-best">"Your best yet"</span> }
           </p>
           // The focus starts here, so that a key that's still held can't press a button.
           <h2 tabindex="-1" autofocus>{descent.cliff.name}</h2>

@@ -1,0 +1,29 @@
+// The player's best survey of each cliff.
+import json { Json }
+import ./survey { Stars }
+
+pub data Best { stars: Stars, ticks: u32 }
+pub Best is Json
+
+pub data Logbook { bests: Map<Text, Best> = Map() }
+pub Logbook is Json
+
+pub fn Logbook.stars(self, cliff: Str) -> Stars { @bests.get(cliff)?.stars else 0 }
+
+// More stars beat fewer, and time settles a tie. A survey without a star isn't worth keeping. This
+// returns whether it's a new best.
+pub fn Logbook.enter(edit self, cliff: Str, attempt: Best) -> Bool {
+  claim @stars(cliff) == max(old @stars(cliff), attempt.stars)
+  claim if result { @bests.get(cliff) == attempt } else { identical(self, old self) }
+  claim every name, best in old @bests { name == cliff or @bests.get(name) == best }
+
+  if attempt.stars == 0 or attempt.stars < @stars(cliff) { return false }
+  if @bests.get(cliff) is some(best)
+      and attempt.stars == best.stars
+      and attempt.ticks >= best.ticks {
+    return false
+  }
+
+  @bests[cliff] = attempt
+  true
+}
