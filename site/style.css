@@ -26,3 +26,6 @@ main {
   color: var(--ink);
   outline: none;
 }
+
+/* The bottom of the window is where the thumbs are. */
+.toasts { --toasts-inset: 6.25rem auto auto .75rem }

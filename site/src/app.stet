@@ -1,6 +1,8 @@
 // Down Past the Choughs: a game about counting nests from a rope.
 import icons { Icon }
 import widgets/shortcuts
+import widgets/toasts
+import ./announcer
 import ./game
 import ./hud { Hud, Pad }
 import ./input
@@ -8,12 +10,13 @@ import ./menus { Paused, Title }
 import ./report { Report }
 import ./scene { Scene }
 
-type Shortcut = restart | pause
+type Shortcut = restart | pause | mute
 
 const commands = [
   shortcuts.Command { id: Shortcut.restart, label: "Start from the top", keys: "r" },
   shortcuts.Command { id: Shortcut.pause, label: "Pause", keys: "p" },
   shortcuts.Command { id: Shortcut.pause, label: "Pause", keys: "escape" },
+  shortcuts.Command { id: Shortcut.mute, label: "Mute", keys: "m" },
 ]
 
 var listener = shortcuts.Listener()
@@ -29,6 +32,7 @@ fn key_down(event: KeyEvent) {
   match @listener.press(event, commands) {
     some(:restart) => game.restart()
     some(:pause) => game.pause()
+    some(:mute) => announcer.toggle_sound()
     none => {}
   }
 }
@@ -61,6 +65,15 @@ view Climbing() {
     <div class="tools">
       <button
         class="icon"
+        aria-label="Mute"
+        title="Mute (M)"
+        aria-pressed={announcer.is_muted}
+        on.click={announcer.toggle_sound()}
+      >
+        <Icon name={if announcer.is_muted { icons.volume_x } else { icons.volume_2 }}/>
+      </button>
+      <button
+        class="icon"
         aria-label="Start again"
         title="Start again (R)"
         on.click={game.restart()}
@@ -72,6 +85,8 @@ view Climbing() {
       </button>
     </div>
   </Hud>
+  <toasts.ToastList/>
+  <p class="sr-only" role="status">{announcer.latest_count}</p>
   if game.is_watching {
     <p class="watching">
       "The warden has the rope."

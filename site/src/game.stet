@@ -1,11 +1,13 @@
 // The state of the game, and the loop that runs it.
 import storage
+import ./announcer
 import ./climber { Controls }
 import ./coast { cliffs }
 import ./descent { Descent }
 import ./input
 import ./logbook { Best, Logbook }
 import ./nest { ticks_per_second }
+import ./news
 import ./survey
 import ./warden { Warden }
 
@@ -45,6 +47,7 @@ fn begin(index: Int, screen: Screen, warden: Warden?) {
   @screen = screen
   @warden = warden
   input.release_all()
+  if screen == :climbing { announcer.warm_up() }
 }
 
 pub fn start(index: Int) { begin(index, :climbing, none) }
@@ -85,7 +88,12 @@ fn tick() {
 
   // The clock doesn't start until the first move.
   if @descent.ticks == 0 and controls == Controls {} { return }
+  (log_size, was_airborne) = (@descent.rope.log.size, @descent.climber.is_airborne())
   @descent.advance(controls)
+  if @screen != :title {
+    for item in news.latest(@descent, log_size, was_airborne) { announcer.announce(item) }
+  }
+
   if @descent.is_over() { reach_the_boat() }
 }
 

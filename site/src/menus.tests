@@ -12,6 +12,7 @@ test "behind the title, the warden goes down one cliff after another, whatever k
   wait(13s)
   expect tab.count(css(".ledge")) == 4 and tab.count(css(".report")) == 0
 
+  tab.store(:local, "muted", "true")
   tab.click("Iron Wall")
   wait(1s)
   expect points_of(tab, ".rope") == [(1500, 0), (1500, 200)] and tab.count(css(".ledge")) == 5

@@ -20,9 +20,11 @@ pub fn hold(tab: BrowserTab, key: Str, time: Duration) {
   tab.key_up(key)
 }
 
+// The sound is off, since it would move a test from the simulated browser to a slower, real one.
 pub fn open_game(cliff: Str = "Thrift Head") -> BrowserTab {
   tab = open_tab("/")
   tab.set_frame_rate(20)
+  tab.store(:local, "muted", "true")
   tab.click(cliff)
   tab
 }

@@ -1,0 +1,54 @@
+import test_tabs { css, open_tab, wait }
+import ./coast { cliffs }
+import ./playing { hold, lower_to, open_game }
+import ./warden { Warden }
+
+test "each thing that happens is news once" {
+  var descent = Descent(cliffs[3]), warden = Warden(), heard = List<News>()
+  while not descent.is_over() {
+    (log_size, was_airborne) = (descent.rope.log.size, descent.climber.is_airborne())
+    descent.advance(warden.decide(descent))
+    heard.append(latest(descent, log_size, was_airborne))
+  }
+
+  expect heard == [
+    :kicked,
+    :counted("The Hurdle: 3 chicks."),
+    :counted("West Garret: 5 eggs."),
+    :kicked,
+    :clipped,
+    :counted("Second Hurdle: 3 eggs."),
+    :counted("East Garret: 4 chicks."),
+    :kicked,
+    :counted("Last Lodging: 4 eggs."),
+  ]
+}
+
+test "the page says when the rope flushes a bird that's far above" with test_tabs {
+  tab = open_game()
+  lower_to(tab, 830)
+  wait(2s)
+  expect tab.texts(css("p.sr-only[role=status]")) == ["Pink Ledge: 4 eggs."]
+  lower_to(tab, 1800)
+  hold(tab, "right", 1500ms)
+  expect tab.is_visible("Your rope flushed the bird at Pink Ledge.")
+}
+
+test "the sound is on at first, plays without a fault, and stays off once it's muted"
+    with test_tabs {
+  set_time_limit(120s)
+  tab = open_tab("/")
+  tab.set_frame_rate(10)
+  tab.click("Thrift Head")
+  expect tab.attribute("Mute", "aria-pressed") == "false"
+  tab.press("space")
+  hold(tab, "down", 1500ms)
+  wait(2s)
+  hold(tab, "right", 2s)
+  expect tab.texts(css(".tally dd"))[..2] == ["1 of 3", "1"]
+
+  tab.press("m")
+  tab.reload()
+  tab.click("Thrift Head")
+  expect tab.attribute("Mute", "aria-pressed") == "true"
+}
