@@ -1,5 +1,5 @@
-import test_tabs { css, wait }
-import ./playing { hold, open_game, points_of, rope_end }
+import test_tabs { css, open_blank_tab, wait }
+import ./playing { hold, lower_to, open_game, points_of, rope_end }
 
 with test_tabs
 
@@ -33,4 +33,56 @@ test "a bird gives a warning before it flushes" {
   expect tab.count(css(".uneasy")) == 1 and tab.count(css(".flushed")) == 0
   hold(tab, "right", 1s)
   expect tab.count(css(".uneasy")) == 0 and tab.count(css(".flushed")) == 1
+}
+
+test "the rings and the spurs are drawn where the rules have them" {
+  tab = open_game("Anvil Cove")
+  expect tab.attribute(css(".ledge:nth-child(2)"), "transform") == "translate(1520 800)"
+  expect tab.attribute(css(".ledge:nth-child(2) .alarm"), "r") == "200"
+  expect tab.attribute(css(".ledge:nth-child(2) .sight"), "r") == "440"
+
+  lower_to(tab, 2400)
+  hold(tab, "right", 1500ms)
+  (x, y) = points_of(tab, ".rope")[1]
+  expect tab.count(css(".crag[d*='{x} {y}']")) == 1
+  expect (tab.attribute(css(".pivot"), "cx"), tab.attribute(css(".pivot"), "cy")) == ("{x}", "{y}")
+}
+
+test "on a phone, a finger works the rope, and the climber stays in view" {
+  set_time_limit(120s)
+  tab = open_blank_tab()
+  tab.add_touch_screen()
+  tab.resize(360, 700)
+  tab.visit("/")
+  tab.set_frame_rate(10)
+  tab.tap("The Minster")
+  tab.finger_down("Pay out", 20.0, 20.0)
+  wait(12s)
+  tab.finger_up()
+  wait(500ms)
+  stopped = rope_end(tab)
+  wait(500ms)
+  expect stopped.1 > 3000 and rope_end(tab) == stopped
+
+  for target in [css(".climber"), css(".tools"), "Pay out", "Run left"] {
+    box = tab.bounding_box(target)
+    expect 0.0 <= box.x
+      and box.x + box.width <= 360.0
+      and 0.0 <= box.y
+      and box.y + box.height <= 700.0
+  }
+}
+
+test "leaving the tab pauses the game" {
+  tab = open_game()
+  hold(tab, "down", 1s)
+  tab.hide()
+  tab.show()
+  expect tab.is_visible("Carry on")
+}
+
+test "pressing things at random breaks nothing" {
+  set_time_limit(120s)
+  tab = open_game()
+  tab.run_random_steps(40)
 }
