@@ -23,6 +23,10 @@ pub type Descent {
   pub readonly trail: List<Point>,
   pub readonly ticks: Int = 0,
 }
+  // The rope minds every one of the cliff's spurs, and each of its nests has just one watch.
+  claim @rope.spurs == @cliff.spurs
+  claim @watches.size == @cliff.nests.size
+  claim every i, watch in @watches { watch.nest == @cliff.nests[i] }
 
 pub fn Descent.new(cliff: Cliff) -> Descent {
   start = Point { x: cliff.stake.x, y: cliff.stake.y + first_drop }

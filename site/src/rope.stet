@@ -27,6 +27,11 @@ spec fn replayed(log: [Change]) -> [Bend]? {
   }
 }
 
+// A log is only ever added to.
+spec fn continues(log: [Change], earlier: [Change]) -> Bool {
+  earlier.size <= log.size and every i, change in earlier { log[i] == change }
+}
+
 spec fn is_clear(spurs: [Spur], bends: [Bend], end: Point) -> Bool {
   every i in 0..bends.size {
     every spur in spurs { not spur.is_entered(bends[i].at, point_after(bends, i, end)) }
@@ -69,7 +74,7 @@ pub fn Rope.spans(self, out: Distance) -> List<Span> {
 // Moves the end in a straight line. If that's refused, as it is through rock, nothing changes.
 pub fn Rope.move_to(edit self, to: Point) -> Bool {
   claim if result { @end == to } else { identical(self, old self) }
-  claim @spurs == old @spurs
+  claim @spurs == old @spurs and continues(@log, old @log)
 
   // The rope can't jump a spur. It goes round each one just as its end has.
   claim if result {
@@ -106,7 +111,7 @@ pub fn Rope.clip(edit self, anchor: Size, at: Point) -> Bool {
     identical(self, old self)
   }
 
-  claim @end == old @end and @spurs == old @spurs
+  claim @end == old @end and @spurs == old @spurs and continues(@log, old @log)
 
   if @is_clipped_to(anchor) { return false }
   var trial = self
@@ -119,7 +124,7 @@ pub fn Rope.clip(edit self, anchor: Size, at: Point) -> Bool {
 // Like a spur, an anchor only lets go once the rope is off everything after it.
 pub fn Rope.unclip(edit self, anchor: Size, at: Point) -> Bool {
   claim result or identical(self, old self)
-  claim @end == old @end and @spurs == old @spurs
+  claim @end == old @end and @spurs == old @spurs and continues(@log, old @log)
 
   var trial = self
   if not trial.move_to(at) or trial.bends.size < 2 { return false }
@@ -132,7 +137,7 @@ pub fn Rope.unclip(edit self, anchor: Size, at: Point) -> Bool {
 fn Rope.follow(edit self, plan: Plan, to: Point) -> Bool {
   require plan.unwraps < @bends.size
   claim if result { @end == to } else { identical(self, old self) }
-  claim @spurs == old @spurs
+  claim @spurs == old @spurs and continues(@log, old @log)
   claim if result {
     @bends == (old @bends)[..(old @bends).size - plan.unwraps] + plan.wraps
   }
@@ -162,7 +167,7 @@ fn Rope.follow(edit self, plan: Plan, to: Point) -> Bool {
 fn restack(edit bends: List<Bend>, edit log: List<Change>, plan: Plan) {
   proved require plan.unwraps < bends.size and replayed(log) == some(bends)
   claim bends == (old bends)[..(old bends).size - plan.unwraps] + plan.wraps
-  claim replayed(log) == some(bends)
+  claim replayed(log) == some(bends) and continues(log, old log)
 
   for done in 0..plan.unwraps {
     invariant bends == (old bends)[..(old bends).size - done] and replayed(log) == some(bends)
