@@ -32,7 +32,11 @@ h2 { font: 700 1.6rem var(--font-heading) }
 .paused button { width: 100% }
 
 @media (width < 44rem) {
-  .title { top: auto; bottom: .75rem; padding: 1rem; translate: none }
+  .title { top: auto; bottom: .75rem; translate: none }
+}
+
+@media (width < 44rem), (height < 40rem) {
+  .title { padding: 1rem }
   header { display: flex; align-items: center; gap: .75rem }
   header svg { width: 4.5rem; flex: none }
   h1 { font-size: 1.9rem }

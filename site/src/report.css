@@ -3,7 +3,9 @@
 .pages { display: grid; grid-template: 1fr auto / 5fr 6fr; height: min(44rem, 100dvh - 1.25rem) }
 
 figure { grid-row: span 2; display: grid; grid-template-rows: minmax(0, 1fr) auto; gap: .5rem; margin: 0; padding: 1.25rem; border-right: 1px solid #d9cfb6; min-height: 0 }
-figcaption { display: flex; justify-content: center; gap: 1.25rem; font-size: .8rem }
+figcaption small { flex: 100%; color: #655f50; text-align: center }
+.key-flushed { margin-right: .3rem; color: var(--red) }
+figcaption { display: flex; flex-wrap: wrap; justify-content: center; gap: .1rem 1.1rem; font-size: .8rem }
 figcaption i { display: inline-block; width: 1.2rem; margin-right: .4rem; vertical-align: middle }
 .key-swept { height: .7rem; background: #abb9cd }
 .key-trail { border-top: 3px dotted #7a4a00 }
@@ -34,12 +36,12 @@ li { display: grid; grid-template-columns: auto auto 1fr; align-items: center; c
 
 footer { display: flex; flex-wrap: wrap; justify-content: end; gap: .5rem; margin: 0; padding: 1rem 1.75rem 1.25rem; background: var(--paper) }
 
-@media (width < 40rem) {
+@media (width < 40rem), (height < 30rem) {
   .pages { display: flex; flex-direction: column; height: auto }
   .notes { padding: 1rem 1rem 0; overflow: visible }
   .amount { font-size: 1.25rem }
   figure { order: 1; border: 0; padding: .75rem 1rem }
   .drawing { height: 24rem }
-  footer button { flex: 1 1 40% }
+  footer button { flex: 1 1 9rem }
   footer { order: 2; position: sticky; bottom: 0; padding: .75rem 1rem; border-top: 1px solid #d9cfb6 }
 }

@@ -23,6 +23,8 @@ pub view Report(descent: Descent) {
         <figcaption>
           <span><i class="key-swept"></i>"Swept by the rope"</span>
           <span><i class="key-trail"></i>"Way down"</span>
+          <span><b class="key-flushed">"✕"</b>"Flushed"</span>
+          <small>"A kick can carry the rope over a nest without flushing its bird."</small>
         </figcaption>
       </figure>
       <div class="notes">
