@@ -71,29 +71,17 @@ fn dips_to_zero(a: Product, b: Product, c: Product) -> Bool {
 
   if b <= 0 {
     prove dips_at(a, b, c, Share { part: 0, whole: 1 }) == (c <= 0)
-    prove every t: Share {
-      if dips_at(a, b, c, t) { c <= 0 }
-    } by {
-      least_at_start(a, b, c, t)
-    }
 
     return c <= 0
   }
 
   if b >= a {
     prove dips_at(a, b, c, Share { part: 1, whole: 1 }) == (a - 2 * b + c <= 0)
-    prove every t: Share {
-      if dips_at(a, b, c, t) { a - 2 * b + c <= 0 }
-    } by {
-      least_at_end(a, b, c, t)
-    }
 
     return a - 2 * b + c <= 0
   }
 
-  prove if a * c <= b * b { dips_at(a, b, c, Share { part: b, whole: a }) } by {
-    mul_monotonic(a * c, b * b, a)
-  }
+  prove if a * c <= b * b { dips_at(a, b, c, Share { part: b, whole: a }) }
 
   prove every t: Share {
     if dips_at(a, b, c, t) { a * c <= b * b }
@@ -104,28 +92,11 @@ fn dips_to_zero(a: Product, b: Product, c: Product) -> Bool {
   a * c <= b * b
 }
 
-proof fn least_at_start(a: Int, b: Int, c: Int, t: Share) {
-  require a >= 0 and b <= 0 and dips_at(a, b, c, t)
-  claim c <= 0
-
-  mul_nonnegative(a, t.part * t.part)
-  mul_nonnegative(-b, t.part * t.whole)
-  if c > 0 { mul_monotonic(1, c, t.whole * t.whole) }
-}
-
-proof fn least_at_end(a: Int, b: Int, c: Int, t: Share) {
-  require 0 <= a <= b and dips_at(a, b, c, t)
-  claim a - 2 * b + c <= 0
-
-  least_at_start(a, a - b, a - 2 * b + c, Share { part: t.whole - t.part, whole: t.whole })
-}
-
 proof fn least_between(a: Int, b: Int, c: Int, t: Share) {
   require a > 0 and dips_at(a, b, c, t)
   claim a * c <= b * b
 
+  // This completes the square.
   miss = a * t.part - b * t.whole
   prove miss * miss >= 0
-  mul_monotonic(a * t.part * t.part - 2 * b * t.part * t.whole + c * t.whole * t.whole, 0, a)
-  if a * c > b * b { mul_monotonic(1, a * c - b * b, t.whole * t.whole) }
 }

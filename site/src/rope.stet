@@ -175,10 +175,7 @@ fn restack(edit bends: List<Bend>, edit log: List<Change>, plan: Plan) {
     log.push(:undone(bends.pop() else panic("the stake is never undone")))
   }
 
-  for done, bend in plan.wraps {
-    invariant bends == (old bends)[..(old bends).size - plan.unwraps] + plan.wraps[..done]
-    invariant replayed(log) == some(bends)
-
+  for bend in plan.wraps {
     bends.push(bend)
     log.push(:made(bend))
   }

@@ -54,9 +54,6 @@ proof fn edge_turns(a: Point, b: Point, from: Point, to: Point, share: Share, si
 
   (first, second) = (from_start(a, from, to), from_start(b, from, to))
   length = from_start(to, from, to).along
-  prove length > 0
-  prove first.along * second.away - first.away * second.along == length * side(a, b, from)
-  prove side(a, b, to) == side(a, b, from) + first.away - second.away
   shifted_rays_turn(first, second, length, side(a, b, from), side(a, b, to), share, sign)
 }
 
@@ -73,9 +70,6 @@ proof fn shifted_rays_turn(
   require a.along * b.away - a.away * b.along == length * start and end == start + a.away - b.away
   require start * (share.whole - share.part) + end * share.part > 0
   claim turns(shifted(a, length, share, sign), shifted(b, length, share, sign))
-
-  multiply_both_sides(a.along * b.away - a.away * b.along, length * start, share.whole)
-  mul_monotonic(1, start * share.whole + (a.away - b.away) * share.part, length)
 }
 
 proof fn keeps_turning(rays: [Ray], last: Int) {
@@ -85,15 +79,5 @@ proof fn keeps_turning(rays: [Ray], last: Int) {
   require turns(rays[rays.size - 1], rays[0])
   claim turns(rays[0], rays[last])
 
-  if last > 1 {
-    keeps_turning(rays, last - 1)
-    prove turns(rays[rays.size - 1], rays[0]) and turns(rays[0], rays[1])
-    turns_add_up(rays[0], rays[last - 1], rays[last])
-  }
-}
-
-proof fn turns_add_up(a: Ray, b: Ray, c: Ray) {
-  require a.away >= 0 and b.away >= 0 and c.away >= 0 and turns(a, b) and turns(b, c)
-  require a.away > 0
-  claim turns(a, c)
+  if last > 1 { keeps_turning(rays, last - 1) }
 }

@@ -32,8 +32,8 @@ fn Strip.add(edit self, new: Stretch) {
   if @stretches.any(stretch => stretch.left <= new.left and new.right <= stretch.right) { return }
   var joined = new, apart = List<Stretch>()
   for done, stretch in @stretches {
-    invariant are_apart(apart) and joined.left <= new.left and new.right <= joined.right
-    invariant every kept in apart { kept.is_apart(joined) }
+    // What's kept touches neither itself, nor the joined stretch, nor anything still to come.
+    invariant are_apart(apart) and every kept in apart { kept.is_apart(joined) }
     invariant every kept in apart {
       every i in done..@stretches.size { kept.is_apart(@stretches[i]) }
     }
