@@ -23,6 +23,13 @@ test "every cliff can be surveyed in full, within par, without flushing a bird" 
   expect survey.stars(descent) == 3
 }
 
+test "on a cliff with anchors, the warden's way flushes a bird if the clips are left out" {
+  for cliff in cliffs.filter(cliff => cliff.anchors.size > 0) {
+    careless = Cliff { ..cliff, route: cliff.route.filter(leg => leg != :clip) }
+    expect wardens_descent(careless).flushed() > 0
+  }
+}
+
 test "every spur is convex and clockwise, round its center" {
   for spur in cliffs.flat_map(cliff => cliff.spurs) {
     for i, corner in spur.corners {
