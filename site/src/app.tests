@@ -12,6 +12,7 @@ test "the rope is drawn from the stake to the climber, who moves while a key is 
   expect x == 1500 and 690 < y < 720
   wait(1s)
   expect rope_end(tab) == (x, y)
+  expect (tab.attribute(css(".climber"), "transform") else "").starts_with("translate({x} {y})")
   hold(tab, "left", 1s)
   expect rope_end(tab).0 < 1350
 }
@@ -40,6 +41,8 @@ test "the rings and the spurs are drawn where the rules have them" {
   expect tab.attribute(css(".ledge:nth-child(2)"), "transform") == "translate(1520 800)"
   expect tab.attribute(css(".ledge:nth-child(2) .alarm"), "r") == "200"
   expect tab.attribute(css(".ledge:nth-child(2) .sight"), "r") == "440"
+  expect tab.attribute(css(".mark", text: "1"), "transform") == "translate(1520 800)"
+  expect tab.count(css(".zone[r='200']")) == 4
 
   lower_to(tab, 2400)
   hold(tab, "right", 1500ms)

@@ -17,6 +17,10 @@ const grip = 400.0
 const scuff = 3.0
 const air_steering = 150.0
 
+// Boots hold less on a shorter rope than this. So after clipping an anchor from one side, the
+// climber settles under it, and doesn't go on down at a slant.
+const full_grip_rope = 600.0
+
 // A kick lasts nearly two seconds, and goes three and a half meters out.
 const kick_speed = 750.0
 const pull_to_face = 800.0
@@ -57,7 +61,7 @@ fn Climber.bounce(edit self, wants_kick: Bool) {
 fn Climber.swing(edit self, controls: Controls, pivot: Vector) {
   radius = (@at - pivot).length()
   along = (@at - pivot).direction()
-  sideways = @sideways_speed(controls.run, along.turned())
+  sideways = @sideways_speed(controls.run, along.turned(), radius)
   outward = @outward_speed(controls.feed, along, radius)
 
   // The speeds turn with the rope, so that a free swing neither gains nor loses height.
@@ -66,12 +70,13 @@ fn Climber.swing(edit self, controls: Controls, pivot: Vector) {
   @velocity = new_along * outward + new_along.turned() * sideways
 }
 
-fn Climber.sideways_speed(self, run: Axis, across: Vector) -> F64 {
+fn Climber.sideways_speed(self, run: Axis, across: Vector, radius: F64) -> F64 {
   speed = @velocity.dot(across) + gravity * across.y * tick
   push = F64(run) * (if across.x < 0.0 { -1.0 } else { 1.0 })
   if @is_airborne() { return speed + push * air_steering * tick }
   if run != 0 { return speed + stride * (push - speed / run_speed) * tick }
-  speed.sign() * max(speed.abs() * (1.0 - scuff * tick) - grip * tick, 0.0)
+  held = grip * min(radius / full_grip_rope, 1.0).powi(2)
+  speed.sign() * max(speed.abs() * (1.0 - scuff * tick) - held * tick, 0.0)
 }
 
 // The climber falls along the rope until it's running as fast as it's being fed.

@@ -46,7 +46,10 @@ pub fn Descent.flushed(self) -> Int { @watches.count(watch => watch.flush is not
 
 pub fn Descent.out(self) -> Distance { @climber.out.ceil().to_int_clamped(0, 1000) }
 
+// The birds see the climber at the rope's end, and every length of the rope.
 pub fn Descent.pose(self) -> Pose {
+  claim result.climber == @rope.end and result.rope == @rope.spans(result.out)
+
   Pose { climber: @rope.end, out: @out(), rope: @rope.spans(@out()) }
 }
 

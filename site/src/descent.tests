@@ -49,6 +49,21 @@ test "a clip or a spur below the nest keeps the same run off it" {
   expect descent.rope.end.x > 2200 and descent.flushed() == 0
 }
 
+test "after a clip, the swing sweeps a sector below the anchor, and nothing more above it" {
+  var descent = Descent(wall)
+  lower_to(edit descent, 1200)
+  descent.advance(Controls { clip: true })
+  lower_to(edit descent, 2400)
+  (start, before) = (Vector.of(descent.rope.end) - Vector.of(at(1450, 1200)), copy descent.sweep)
+  play(edit descent, Controls { run: 1 }, 2)
+  end = Vector.of(descent.rope.end) - Vector.of(at(1450, 1200))
+
+  sector = (end.x.atan2(end.y) - start.x.atan2(start.y)) * end.dot(end) / 2.0 / 10_000.0
+  added = descent.sweep.square_meters() - before.square_meters()
+  expect sector > 20.0 and F64(added).is_near(sector, 1.5)
+  expect descent.sweep.strips[..120] == before.strips[..120]
+}
+
 test "an anchor is offered only within reach, and a second press unclips it" {
   var descent = Descent(wall)
   descent.advance(Controls { clip: true })
@@ -67,4 +82,12 @@ test "a climber who clips from above an anchor settles just below it" {
   descent.advance(Controls { clip: true })
   play(edit descent, Controls {}, 4)
   expect 1230 < descent.rope.end.y < 1360 and descent.climber.velocity.length() < 1.0
+}
+
+test "after clipping an anchor from one side, the climber goes on nearly straight down" {
+  var descent = Descent(wall)
+  lower_to(edit descent, 1200)
+  descent.advance(Controls { clip: true })
+  lower_to(edit descent, 2400)
+  expect (descent.rope.end.x - 1450).abs() < 100
 }

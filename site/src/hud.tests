@@ -8,10 +8,10 @@ test "the advice shows, and the clock waits, until the first move" {
   wait(3s)
   expect tab.count(css(".advice")) == 1
   expect tab.texts(css(".tally dd")) == ["0 of 3", "0", "0.0 s"]
-  lower_to(tab, 830)
-  wait(2s)
+  hold(tab, "down", 2500ms)
+  wait(2500ms)
   expect tab.count(css(".advice")) == 0
-  expect tab.texts(css(".tally dd"))[..2] == ["1 of 3", "0"]
+  expect tab.texts(css(".tally dd")) == ["1 of 3", "0", "5.0 s"]
   hold(tab, "right", 2s)
   expect tab.texts(css(".tally dd"))[..2] == ["1 of 3", "1"]
 }
