@@ -42,9 +42,16 @@ pub data Climber { at: Vector, velocity: Vector = Vector {}, out: F64 = 0.0, out
 
 pub fn Climber.is_airborne(self) -> Bool { @out > 0.0 }
 
+// Whether a height, and the speed that may still add to it, come to no more than a kick's 3.52 m.
+pub spec fn is_on_a_kick(out: F64, speed: F64) -> Bool {
+  0.0 <= out <= 352.0 and -760.0 <= speed <= 760.0 and out + speed * speed / 1600.0 <= 352.0
+}
+
 // Moves the climber on by one tick. Slack is taken in at once, so the rope needs no length of its
 // own.
 pub fn Climber.step(edit self, controls: Controls, pivot: Point, spurs: [Spur]) {
+  claim if is_on_a_kick(old @out, old @out_speed) { is_on_a_kick(@out, @out_speed) }
+
   @bounce(controls.kick)
   @swing(controls, Vector.of(pivot))
   for spur in spurs { @keep_off(spur) }
@@ -52,6 +59,8 @@ pub fn Climber.step(edit self, controls: Controls, pivot: Point, spurs: [Spur]) 
 }
 
 fn Climber.bounce(edit self, wants_kick: Bool) {
+  claim if is_on_a_kick(old @out, old @out_speed) { is_on_a_kick(@out, @out_speed) }
+
   if wants_kick and not @is_airborne() { @out_speed = kick_speed }
   @out_speed -= pull_to_face * tick
   @out += @out_speed * tick

@@ -1,6 +1,6 @@
 // One descent of one cliff, which ties the climber, the rope and the nests together.
 import ./cliff { Cliff }
-import ./climber { Climber, Controls }
+import ./climber { Climber, Controls, is_on_a_kick }
 import ./geometry { Distance, Point, is_within }
 import ./nest { Pose, Watch }
 import ./rope { Rope }
@@ -27,6 +27,9 @@ pub type Descent {
   claim @rope.spurs == @cliff.spurs
   claim @watches.size == @cliff.nests.size
   claim every i, watch in @watches { watch.nest == @cliff.nests[i] }
+  // The rope ends where the climber is, who's never further out than a kick can go.
+  claim @rope.end == @climber.at.rounded()
+  claim is_on_a_kick(@climber.out, @climber.out_speed)
 
 pub fn Descent.new(cliff: Cliff) -> Descent {
   start = Point { x: cliff.stake.x, y: cliff.stake.y + first_drop }
@@ -44,11 +47,18 @@ pub fn Descent.is_over(self) -> Bool { @rope.end.y >= @cliff.depth }
 pub fn Descent.counted(self) -> Int { @watches.count(watch => watch.is_counted()) }
 pub fn Descent.flushed(self) -> Int { @watches.count(watch => watch.flush is not none) }
 
-pub fn Descent.out(self) -> Distance { @climber.out.ceil().to_int_clamped(0, 1000) }
+// The climber's height off the face. It's rounded up, so it's zero only with both feet on the rock.
+pub fn Descent.out(self) -> Distance {
+  claim F64(result) == @climber.out.ceil()
+  claim (result > 0) == @climber.is_airborne()
+
+  @climber.out.ceil().to_int_clamped(0, 1000)
+}
 
 // The birds see the climber at the rope's end, and every length of the rope.
 pub fn Descent.pose(self) -> Pose {
-  claim result.climber == @rope.end and result.rope == @rope.spans(result.out)
+  claim result.climber == @rope.end and result.out == @out()
+  claim result.rope == @rope.spans(result.out)
 
   Pose { climber: @rope.end, out: @out(), rope: @rope.spans(@out()) }
 }

@@ -1,5 +1,5 @@
 import ./helpers { at, block }
-import ./nest { Nest, ticks_per_second }
+import ./nest { Alarm, Nest, ticks_per_second }
 import ./spur { Spur }
 
 const wall = Cliff {
@@ -90,4 +90,41 @@ test "after clipping an anchor from one side, the climber goes on nearly straigh
   descent.advance(Controls { clip: true })
   lower_to(edit descent, 2400)
   expect (descent.rope.end.x - 1450).abs() < 100
+}
+
+// Bounds straight down over a nest until its bird flushes. This gives the culprit, and the climber
+// on the tick before and on that tick.
+fn bound_over(alarm: Alarm) -> (nest.Culprit?, Climber, Climber) {
+  hurdle = Nest { name: "Hurdle", at: at(1500, 650), alarm, brood: :eggs(3) }
+  var descent = Descent(Cliff { ..wall, nests: [hurdle] }), before = descent.climber
+  while descent.flushed() == 0 and not descent.is_over() {
+    before = descent.climber
+    descent.advance(Controls { feed: 1, kick: descent.ticks == 0 })
+  }
+
+  (descent.watches[0].flush?.culprit, before, descent.climber)
+}
+
+fn body_distance(body: Climber) -> F64 { (650.0 - body.at.y).hypot(body.out) }
+fn rope_distance(body: Climber) -> F64 { 650.0 * body.out / body.at.y.hypot(body.out) }
+
+// In these two, a centimeter is allowed for rounding.
+test "a kick of three and a half meters doesn't clear an alarm distance of four" {
+  (culprit, before, after) = bound_over(400)
+  expect culprit == :climber and after.out > 300.0
+  expect body_distance(before) > 399.0 and body_distance(after) < 401.0
+}
+
+test "a kick clears a small alarm distance, until the rope comes back down on the nest" {
+  (culprit, before, after) = bound_over(100)
+  expect culprit == :rope and after.at.y > 800.0
+  expect rope_distance(before) > 99.0 and rope_distance(after) < 101.0
+}
+
+test "a climber who's flung right through a spur is stopped short, with the rope" {
+  var descent = Descent(Cliff { ..wall, spurs: [block("", 1500, 500)] })
+  descent.climber.velocity = Vector { y: 72_000.0 }
+  descent.advance(Controls {})
+  expect descent.rope.end == at(1500, 200)
+  expect descent.climber == Climber { at: Vector.of(at(1500, 200)) }
 }

@@ -15,6 +15,10 @@ pub fn side(a: Point, b: Point, point: Point) -> Int {
 
 // Whether someone who is `out` from the face at `point` is within `radius` of `center`.
 pub fn is_within(point: Point, out: Distance, center: Point, radius: Distance) -> Bool {
+  // The climber is measured just as the end of the rope is.
+  spec end = Share { part: 1, whole: 1 }
+  claim result == Span { from: center, to: point, out }.is_near_at(end, center, radius)
+
   (across, down) = (center.x - point.x, center.y - point.y)
   across * across + down * down + out * out <= radius * radius
 }
