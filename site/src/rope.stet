@@ -1,7 +1,7 @@
 // The rope runs from a stake at the top, round a stack of bends, to the climber at its end.
 import ./geometry { Distance, Point, Span }
 import ./spur { Spur }
-import ./wrapping { Bend, Plan }
+import ./wrapping { Bend, Hold, Plan }
 
 pub type Change = made(Bend) | undone(Bend)
 
@@ -11,11 +11,41 @@ pub type Rope {
   pub readonly end: Point,
   pub readonly log: List<Change>,
 }
-  claim @bends.size >= 1
+  claim @bends.size >= 1 and @bends[0].hold == :stake
   // No point of the rope is ever inside a spur.
   claim is_clear(@spurs, @bends, @end)
   // Whatever the rope came off was always the last thing that it had caught on and was still on.
   claim replayed(@log) == some(@bends)
+  // Whatever is done to the rope, it can't jump a spur or forget what has happened to it.
+  claim every pub method { @is_led_from(old self) }
+
+// This is the same rope as the earlier one, with at most one straight step taken in the open. It
+// goes round each spur just as its end has.
+pub spec fn Rope.is_led_from(self, earlier: Rope) -> Bool {
+  @spurs == earlier.spurs
+    and @bends[0] == earlier.bends[0]
+    and continues(@log, earlier.log)
+    and every spur in @spurs {
+      (@end == earlier.end or not spur.is_entered(earlier.end, @end))
+        and winding(spur, @bends, @end)
+          == winding(spur, earlier.bends, earlier.end) + spur.crossing(earlier.end, @end)
+    }
+}
+
+// The stake, and then each anchor that's clipped, in order.
+pub spec fn Rope.fixings(self) -> [Bend] { @bends.filter(is_fixing) }
+
+fn is_fixing(bend: Bend) -> Bool { bend.hold is not :spur(..) }
+
+// Each of the earlier rope's fixings still holds, and so does everything above it. The one that's
+// `released` is let off.
+pub spec fn Rope.is_held_like(self, earlier: Rope, released: Hold?) -> Bool {
+  every i, bend in earlier.bends {
+    if is_fixing(bend) and released != some(bend.hold) {
+      i < @bends.size and every above in 0..=i { @bends[above] == earlier.bends[above] }
+    }
+  }
+}
 
 // The bends that a log leaves, or none if it ever undoes any but the latest.
 spec fn replayed(log: [Change]) -> [Bend]? {
@@ -44,6 +74,10 @@ fn point_after(bends: [Bend], index: Size, end: Point) -> Point {
 
 // This is none if a spur is in the way.
 pub fn Rope.hung(spurs: [Spur], stake: Point, end: Point) -> Rope? {
+  claim if result is some(rope) {
+    rope.spurs == spurs and rope.bends == [Bend { at: stake, hold: :stake }] and rope.end == end
+  }
+
   if not spurs.all(spur => spur.is_cleared(stake, end)) { return none }
   bend = Bend { at: stake, hold: :stake }
   Rope { spurs, bends: [bend], end, log: [:made(bend)] }
@@ -74,19 +108,12 @@ pub fn Rope.spans(self, out: Distance) -> List<Span> {
 // Moves the end in a straight line. If that's refused, as it is through rock, nothing changes.
 pub fn Rope.move_to(edit self, to: Point) -> Bool {
   claim if result { @end == to } else { identical(self, old self) }
-  claim @spurs == old @spurs and continues(@log, old @log)
-
-  // The rope can't jump a spur. It goes round each one just as its end has.
   claim if result {
-    every spur in @spurs {
-      not spur.is_entered(old @end, to)
-        and winding(spur, @bends, to)
-          == winding(spur, old @bends, old @end) + spur.crossing(old @end, to)
-    }
+    every spur in @spurs { not spur.is_entered(old @end, to) }
   }
 
-  // Moving never takes the rope off the stake, or out of an anchor.
-  claim every i, bend in old @bends { bend.hold is :spur(..) or @bends.get(i) == bend }
+  // Moving never takes the rope off the stake or out of an anchor, and never clips one.
+  claim @fixings() == (old self).fixings() and @is_held_like(old self, none)
 
   // An end that's exactly on a corner is on neither side of it, so it could wrap either way.
   step = Span { from: @end, to }
@@ -106,12 +133,13 @@ pub fn Rope.is_clipped_to(self, anchor: Size) -> Bool {
 // way.
 pub fn Rope.clip(edit self, anchor: Size, at: Point) -> Bool {
   claim if result {
-    @bends.has(Bend { at, hold: :anchor(anchor) })
+    @fixings() == (old self).fixings() + [Bend { at, hold: :anchor(anchor) }]
   } else {
     identical(self, old self)
   }
 
-  claim @end == old @end and @spurs == old @spurs and continues(@log, old @log)
+  claim @end == old @end and @is_held_like(old self, none)
+  claim if old @is_clipped_to(anchor) { not result }
 
   if @is_clipped_to(anchor) { return false }
   var trial = self
@@ -123,8 +151,16 @@ pub fn Rope.clip(edit self, anchor: Size, at: Point) -> Bool {
 
 // Like a spur, an anchor only lets go once the rope is off everything after it.
 pub fn Rope.unclip(edit self, anchor: Size, at: Point) -> Bool {
-  claim result or identical(self, old self)
-  claim @end == old @end and @spurs == old @spurs and continues(@log, old @log)
+  spec latest = (old self).fixings().last()
+  claim if result {
+    latest is some(bend)
+      and bend.hold == :anchor(anchor)
+      and @fixings() + [bend] == (old self).fixings()
+  } else {
+    identical(self, old self)
+  }
+
+  claim @end == old @end and @is_held_like(old self, some(:anchor(anchor)))
 
   var trial = self
   if not trial.move_to(at) or trial.bends.size < 2 { return false }
@@ -193,6 +229,9 @@ fn clears_all(spurs: [Spur], bends: [Bend], end: Point) -> Bool {
 
 // How many times a rope passes under a spur to the right, less how many times it does to the left.
 fn winding(spur: Spur, bends: [Bend], end: Point) -> Int {
+  claim result
+    == range_list(0, bends.size).sum(i => spur.crossing(bends[i].at, point_after(bends, i, end)))
+
   var total = 0
   for i, bend in bends { total += spur.crossing(bend.at, point_after(bends, i, end)) }
 

@@ -126,7 +126,7 @@ test "any walk keeps the rope taut, and retracing it frees the rope" (stops: Lis
   var rope = fresh(), trail: List<Point> = [rope.end]
   for (column, row) in stops {
     to = at(column * 100, row * 100)
-    is_open = spurs.all(spur => spur.is_cleared(rope.end, to) and not grazes(spur, rope.end, to))
+    is_open = is_in_the_open(rope.end, to)
     expect rope.move_to(to) == is_open
     if not is_open { continue }
     expect is_taut(rope)
@@ -141,8 +141,58 @@ test "a long random walk is never refused in the open" {
   var rope = fresh(), rng = random.new(each(0..20))
   for _ in 0..1500 {
     to = at(rng.between(-10, 10) * 50, rng.between(2, 24) * 50)
-    is_open = spurs.all(spur => spur.is_cleared(rope.end, to) and not grazes(spur, rope.end, to))
+    is_open = is_in_the_open(rope.end, to)
     expect rope.move_to(to) == is_open
     expect is_taut(rope)
   }
+}
+
+test "reaching round a corner to clip leaves the rope on its own side of the spur" {
+  var rope = fresh()
+  walk(edit rope, [at(-100, 650)])
+  expect rope.clip(0, at(50, 650))
+  expect rope.path() == [at(0, 0), at(0, 400), at(0, 600), at(50, 650), at(-100, 650)]
+  expect rope.unclip(0, at(50, 650))
+  expect rope.path() == [at(0, 0), at(-100, 650)]
+}
+
+test "a rope can't be hung through a spur" {
+  expect Rope.hung(spurs, at(100, 0), at(100, 700)) is none
+}
+
+type Errand = go(Column, Row) | clip(Column, Row) | unclip
+
+fn is_in_the_open(from: Point, to: Point) -> Bool {
+  spurs.all(spur => spur.is_cleared(from, to) and not grazes(spur, from, to))
+}
+
+// The claims would let every clip be refused, and say nothing about slack.
+test "any clip in the open works, and undoing everything frees the rope" (errands: List<Errand>) {
+  var rope = fresh(), trail: List<Point> = [rope.end], clipped = List<(Point, Size)>()
+  for errand in errands {
+    match errand {
+      :go(column, row) => if rope.move_to(at(column * 100, row * 100)) { trail.push(rope.end) }
+      :clip(column, row) => {
+        anchor = at(column * 100 + 50, row * 100 + 50)
+        is_reachable = is_in_the_open(rope.end, anchor)
+        expect rope.clip(clipped.size, anchor) == is_reachable
+        if is_reachable { clipped.push((anchor, trail.size)) }
+      }
+      :unclip => undo_clip(edit rope, edit trail, edit clipped)
+    }
+
+    expect is_taut(rope)
+  }
+
+  while not clipped.is_empty() { undo_clip(edit rope, edit trail, edit clipped) }
+  walk(edit rope, trail.reversed())
+  expect rope.path() == [at(0, 0), at(0, 100)]
+}
+
+// Goes back along the trail to where the latest clip was made, and undoes it.
+fn undo_clip(edit rope: Rope, edit trail: List<Point>, edit clipped: List<(Point, Size)>) {
+  (anchor, steps) = clipped.pop() else return
+  walk(edit rope, trail[steps - 1..].reversed())
+  trail.truncate(steps)
+  expect rope.unclip(clipped.size, anchor)
 }

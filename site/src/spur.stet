@@ -71,3 +71,13 @@ pub fn Spur.crossing(self, from: Point, to: Point) -> Int {
   if to.x <= @center.x < from.x and turn > 0 { return -1 }
   0
 }
+
+// This is what makes crossings worth counting. Round a triangle they add up to nothing, unless the
+// spur's center is inside it. So they tell a length of rope from one on the other side of the spur.
+pub proof fn crossings_tell_sides(spur: Spur, a: Point, b: Point, c: Point) {
+  spec (ab, bc, ca) = (side(a, b, spur.center), side(b, c, spur.center), side(c, a, spur.center))
+  spec total = spur.crossing(a, b) + spur.crossing(b, c) + spur.crossing(c, a)
+  claim if ab < 0 and bc < 0 and ca < 0 { total == 1 }
+  claim if ab > 0 and bc > 0 and ca > 0 { total == -1 }
+  claim if min(ab, min(bc, ca)) < 0 < max(ab, max(bc, ca)) { total == 0 }
+}

@@ -17,6 +17,7 @@ data Swing { pivot: Point, behind: Point, ahead: Point, from: Point, to: Point, 
 
 pub fn plan(spurs: [Spur], bends: [Bend], from: Point, to: Point) -> Plan {
   require bends.size >= 1
+  claim every bend in result.wraps { bend.hold is :spur(..) }
 
   var last = bends.size - 1, found = Plan {}
   pivot = bends[last].at
@@ -47,6 +48,8 @@ fn Swing.comes_off(self, spurs: [Spur], previous: Point, bend: Bend) -> Bool {
 }
 
 fn Swing.first_catch(self, spurs: [Spur]) -> Bend? {
+  claim if result is some(bend) { bend.hold is :spur(..) }
+
   var first: Bend? = none
   for index, spur in spurs {
     for corner in spur.corners {
