@@ -30,8 +30,21 @@ pub type Descent {
   // The rope ends where the climber is, who's never further out than a kick can go.
   claim @rope.end == @climber.at.rounded()
   claim is_on_a_kick(@climber.out, @climber.out_speed)
+  claim @rope.bends[0].at == @cliff.stake
+  // Whatever happens, it's the same rope on the same cliff, and it has jumped no spur.
+  claim every method { @cliff == old @cliff and @rope.is_led_from(old @rope) }
+  // No count is ever lost or made again, and no bird comes back.
+  claim every method {
+    every i, before in old @watches {
+      (before.counted_at is none or @watches[i].counted_at == before.counted_at)
+        and (before.flush is none or @watches[i].flush == before.flush)
+    }
+  }
 
 pub fn Descent.new(cliff: Cliff) -> Descent {
+  claim result.cliff == cliff and result.ticks == 0 and result.rope.bends.size == 1
+  claim every watch in result.watches { watch.look.is_empty() and watch.flush is none }
+
   start = Point { x: cliff.stake.x, y: cliff.stake.y + first_drop }
   Descent {
     cliff,
@@ -71,12 +84,19 @@ pub fn Descent.offer(self) -> Offer? {
 
 // Plays one tick. Nothing else changes a descent.
 pub fn Descent.advance(edit self, controls: Controls) {
-  claim if old @is_over() { identical(self, old self) }
+  claim if old @is_over() { identical(self, old self) } else { @ticks == old @ticks + 1 }
 
   // Every nest is judged, once, by where the climber and the whole rope have just moved to.
   claim @watches.size == (old @watches).size
   claim old @is_over()
     or every i, watch in @watches { nest.follows((old @watches)[i], watch, @pose(), @ticks) }
+
+  // Nobody counts a nest from the air, or from inside its alarm distance.
+  claim every i, watch in @watches {
+    if watch.is_counted() and not (old @watches)[i].is_counted() {
+      not @climber.is_airborne() and not is_within(@rope.end, 0, watch.nest.at, watch.nest.alarm)
+    }
+  }
 
   if @is_over() { return }
   before = @rope.path()
