@@ -38,7 +38,8 @@ Where the brief was silent, these were decided:
   nest. The climber is measured at the harness. A spur is too tall to kick over.
 - Counting and flushing are separate. A counted bird can still flush, and a deserted nest can still
   be counted. A flushed bird doesn't come back.
-- A clip holds everything above it, and only the latest clip can be undone.
+- You can reach an anchor from 1.7 m, counting height off the face. A clip holds everything above it.
+  Only the latest clip can be undone, and only once the rope is off any spur that it caught on since.
 
 ### Proved
 

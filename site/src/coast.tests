@@ -1,7 +1,7 @@
 import random
 import ./climber { Controls }
-import ./descent { Descent }
-import ./geometry { side }
+import ./descent { Descent, reach }
+import ./geometry { is_within, side }
 import ./nest { ticks_per_second }
 import ./survey
 import ./warden { Warden }
@@ -36,6 +36,15 @@ test "every spur is convex and clockwise, round its center" {
       next = spur.corner_after(i)
       expect side(corner, next, spur.center) > 0
       expect spur.corners.count(other => side(corner, next, other) > 0) == spur.corners.size - 2
+    }
+  }
+}
+
+// Only the first anchor within reach is offered, so it would hide a second.
+test "no two anchors are within reach at once" {
+  for cliff in cliffs {
+    for anchor in cliff.anchors {
+      expect cliff.anchors.count(other => is_within(anchor, 0, other, 2 * reach)) == 1
     }
   }
 }

@@ -6,6 +6,7 @@ import ./nest { Pose, Watch }
 import ./rope { Rope }
 import ./sweep { Sweep }
 import ./vector { Vector }
+import ./wrapping { Bend }
 
 pub const reach = 170
 const first_drop = 200
@@ -76,7 +77,25 @@ pub fn Descent.pose(self) -> Pose {
   Pose { climber: @rope.end, out: @out(), rope: @rope.spans(@out()) }
 }
 
+// An arm reaches 1.7 m, and height off the face counts toward that.
+spec fn Descent.can_reach(self, anchor: Point) -> Bool {
+  (across, down) = (anchor.x - @rope.end.x, anchor.y - @rope.end.y)
+  across * across + down * down + @out() * @out() <= 170 * 170
+}
+
 pub fn Descent.offer(self) -> Offer? {
+  claim if result is some(:clip(i) | :unclip(i)) {
+    i < @cliff.anchors.size and @can_reach(@cliff.anchors[i])
+  }
+
+  // The first anchor within reach is offered, unless it's clipped and the rope is held beyond it.
+  claim every i, at in @cliff.anchors {
+    if @can_reach(at) and every earlier in @cliff.anchors[..i] { not @can_reach(earlier) } {
+      (result == some(:clip(i))) == (every bend in @rope.bends { bend.hold != :anchor(i) })
+        and (result == some(:unclip(i))) == (@rope.bends.last()?.hold == some(:anchor(i)))
+    }
+  }
+
   anchor = try @cliff.anchors.find_where(at => is_within(@rope.end, @out(), at, reach))
   if @rope.pivot().hold == :anchor(anchor) { return :unclip(anchor) }
   if @rope.is_clipped_to(anchor) { none } else { :clip(anchor) }
@@ -85,6 +104,8 @@ pub fn Descent.offer(self) -> Offer? {
 // Plays one tick. Nothing else changes a descent.
 pub fn Descent.advance(edit self, controls: Controls) {
   claim if old @is_over() { identical(self, old self) } else { @ticks == old @ticks + 1 }
+
+  claim changes_clips_as_asked(old self, @rope, controls.clip)
 
   // Every nest is judged, once, by where the climber and the whole rope have just moved to.
   claim @watches.size == (old @watches).size
@@ -111,7 +132,22 @@ pub fn Descent.advance(edit self, controls: Controls) {
   for edit watch in @watches { watch.observe(pose, @ticks) }
 }
 
+// The clips change only when the player asks, and then only by the one that was offered.
+spec fn changes_clips_as_asked(before: Descent, rope: Rope, is_asked: Bool) -> Bool {
+  (was, now) = (before.rope.fixings(), rope.fixings())
+  if now == was { return rope.is_held_like(before.rope, none) }
+  is_asked and match before.offer() {
+    some(:clip(i)) => rope.is_held_like(before.rope, none)
+      and now == was + [Bend { at: before.cliff.anchors[i], hold: :anchor(i) }]
+    some(:unclip(i)) =>
+      rope.is_held_like(before.rope, some(:anchor(i))) and now + [before.rope.pivot()] == was
+    none => false
+  }
+}
+
 fn Descent.use_anchor(edit self) {
+  claim changes_clips_as_asked(old self, @rope, true) and @rope.end == old @rope.end
+
   _ = match @offer() {
     some(:clip(anchor)) => @rope.clip(anchor, @cliff.anchors[anchor])
     some(:unclip(anchor)) => @rope.unclip(anchor, @cliff.anchors[anchor])
@@ -121,6 +157,8 @@ fn Descent.use_anchor(edit self) {
 
 // The physics proposes a step. If the rope refuses it, the climber stops short.
 fn Descent.move(edit self, controls: Controls) {
+  claim @rope.fixings() == (old @rope).fixings() and @rope.is_held_like(old @rope, none)
+
   start = @climber.at
   @climber.step(controls, @rope.pivot().at, @cliff.spurs)
   to = @climber.at.rounded()

@@ -128,3 +128,22 @@ test "a climber who's flung right through a spur is stopped short, with the rope
   expect descent.rope.end == at(1500, 200)
   expect descent.climber == Climber { at: Vector.of(at(1500, 200)) }
 }
+
+test "an anchor can be reached from 1.7 m, counting height off the face" {
+  (across, down, out, is_offered) = each(
+    (170, 0, 0.0, true),
+    (171, 0, 0.0, false),
+    (0, -170, 0.0, true),
+    (0, -171, 0.0, false),
+    (0, 150, 80.0, true),
+    (0, 150, 81.0, false),
+    (0, 0, 170.0, true),
+    (0, 0, 171.0, false),
+  )
+
+  var descent = Descent(Cliff { ..wall, anchors: [at(1500 + across, 200 + down)] })
+  descent.climber.out = out
+  expect (descent.offer() == :clip(0)) == is_offered
+  descent.advance(Controls { clip: true })
+  expect descent.rope.is_clipped_to(0) == is_offered
+}

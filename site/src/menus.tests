@@ -47,6 +47,8 @@ test "C clips once however long it's held, and unclips when it's pressed again" 
   tab.press("c")
   lower_to(tab, 1620)
   expect tab.count(css(".within-reach")) == 1 and tab.count(css(".clipped")) == 0
+  expect tab.attribute(css(".within-reach"), "transform") == "translate(1480 1650)"
+  expect tab.attribute(css(".within-reach"), "r") == "170"
   hold(tab, "c", 1s)
   expect points_of(tab, ".rope")[1] == (1480, 1650) and tab.count(css(".clipped")) == 1
   expect tab.texts(css(".overview b")) == ["anchor A"] and tab.is_visible("Unclip")
