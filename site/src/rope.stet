@@ -86,7 +86,13 @@ pub fn Rope.hung(spurs: [Spur], stake: Point, end: Point) -> Rope? {
 // The center of the next swing.
 pub fn Rope.pivot(self) -> Bend { @bends[@bends.size - 1] }
 
-pub fn Rope.path(self) -> List<Point> { @bends.map(bend => bend.at) + [@end] }
+pub spec fn Rope.points(self) -> [Point] { @bends.map(bend => bend.at) + [@end] }
+
+pub fn Rope.path(self) -> List<Point> {
+  claim result == @points()
+
+  @bends.map(bend => bend.at) + [@end]
+}
 
 // The whole rope, while its end is `out` from the face. A kick lifts only the last length.
 pub fn Rope.spans(self, out: Distance) -> List<Span> {

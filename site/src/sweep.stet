@@ -1,6 +1,8 @@
 // The part of the face that the rope has passed over. It's kept as level strips, each with the
 // stretches of it that were swept.
 import ./geometry { Cm, Point }
+import ./outline { count_to, cuts, find_crossings, lies_between }
+import ./outline_lemmas { misses_level, shared_start_cancels, sorted_count }
 
 pub const strip_height = 10
 
@@ -60,9 +62,46 @@ fn Strip.add(edit self, new: Stretch) {
   @stretches = apart
 }
 
+// Adds what's between the first crossing and the second, the third and the fourth, and so on.
+fn Strip.add_pairs(edit self, crossings: [Cm]) {
+  proved require crossings.size % 2 == 0
+  proved require every i in 0..crossings.size {
+    every j in 0..i { crossings[j] <= crossings[i] }
+  }
+
+  claim every x: Int {
+    covers(@stretches, x) == (covers(old @stretches, x) or count_to(crossings, x) % 2 == 1)
+  }
+
+  for pair in 0..crossings.size / 2 {
+    invariant every x: Int {
+      covers(@stretches, x)
+        == (covers(old @stretches, x)
+          or (count_to(crossings, x) % 2 == 1 and count_to(crossings, x) < 2 * pair))
+    }
+
+    (left, right) = (crossings[2 * pair], crossings[2 * pair + 1])
+    prove every x: Int {
+      (left <= x < right) == (count_to(crossings, x) == 2 * pair + 1)
+    } by {
+      sorted_count(crossings, 2 * pair, x)
+      sorted_count(crossings, 2 * pair + 1, x)
+    }
+
+    if left < right { @add(Stretch { left, right }) }
+  }
+}
+
 pub type Sweep { pub readonly strips: List<Strip> }
 
+pub spec fn Sweep.has(self, row: Int, x: Int) -> Bool {
+  0 <= row < @strips.size and covers(@strips[row].stretches, x)
+}
+
 pub fn Sweep.new(depth: Size) -> Sweep {
+  claim result.strips.size == depth / strip_height
+  claim every strip in result.strips { strip.stretches.is_empty() }
+
   Sweep { strips: List.filled(depth / strip_height, Strip {}) }
 }
 
@@ -71,41 +110,72 @@ pub fn Sweep.square_meters(self) -> Int {
   (width * strip_height + 5000) / 10_000
 }
 
+// This has all that the earlier sweep had, and all that lies between two paths, and nothing else.
+pub spec fn Sweep.is_extended_from(self, earlier: Sweep, before: [Point], after: [Point]) -> Bool {
+  @strips.size == earlier.strips.size and every row in 0..@strips.size {
+    every x: Int {
+      @has(row, x) == (earlier.has(row, x) or lies_between(before, after, x, middle_of(row)))
+    }
+  }
+}
+
+// Each strip is measured along its middle.
+spec fn middle_of(row: Int) -> Int { row * strip_height + strip_height / 2 }
+
 // Adds what lies between two paths of the rope, which start at the same place.
 pub fn Sweep.add(edit self, before: [Point], after: [Point]) {
+  proved require before.size > 0 and after.size > 0 and before[0] == after[0]
+  claim @is_extended_from(old self, before, after)
+
   var shared = 0
   while shared + 1 < min(before.size, after.size) and before[shared + 1] == after[shared + 1] {
     shared += 1
   }
 
-  @fill(before[shared..] + after[shared..].reversed())
+  outline = before[shared..] + after[shared..].reversed()
+  prove every row in 0..@strips.size {
+    every x: Int {
+      lies_between(before, after, x, middle_of(row)) == (cuts(outline, x, middle_of(row)) % 2 == 1)
+    }
+  } by {
+    shared_start_cancels(before, after, shared, x, middle_of(row))
+  }
+
+  @fill(outline)
 }
 
-// The outline has to end where it starts. Each strip is measured along its middle.
 fn Sweep.fill(edit self, outline: [Point]) {
+  proved require outline.first() == outline.last()
+  claim @strips.size == (old @strips).size
+  claim every row in 0..@strips.size {
+    every x: Int {
+      @has(row, x) == ((old self).has(row, x) or cuts(outline, x, middle_of(row)) % 2 == 1)
+    }
+  }
+
   top = outline.map(point => point.y).min() else return
   bottom = outline.map(point => point.y).max() else return
+  prove every row in 0..@strips.size {
+    every x: Int {
+      if middle_of(row) < top or middle_of(row) > bottom { cuts(outline, x, middle_of(row)) == 0 }
+    }
+  } by {
+    misses_level(outline, x, middle_of(row))
+  }
+
   var crossings = List<Cm>()
   for row in max(top / strip_height, 0)..min(bottom / strip_height + 1, @strips.size) {
-    crossings.clear()
-    for i in 1..outline.size {
-      if crossing(outline[i - 1], outline[i], row * strip_height + strip_height / 2) is some(x) {
-        crossings.push(x)
+    invariant @strips.size == (old @strips).size
+    invariant every other in 0..@strips.size {
+      every x: Int {
+        @has(other, x)
+          == ((old self).has(other, x)
+            or (other < row and cuts(outline, x, middle_of(other)) % 2 == 1))
       }
     }
 
+    find_crossings(edit crossings, outline, row * strip_height + strip_height / 2)
     crossings.sort()
-    for i in 1..crossings.size by 2 {
-      (left, right) = (crossings[i - 1], crossings[i])
-      if left < right { @strips[row].add(Stretch { left, right }) }
-    }
+    @strips[row].add_pairs(crossings)
   }
-}
-
-// This works from the upper end, so that a line is rounded alike whichever way it's given.
-// Otherwise there'd be hairlines between one tick's sweep and the next.
-fn crossing(a: Point, b: Point, y: Int) -> Cm? {
-  (upper, lower) = if a.y < b.y { (a, b) } else { (b, a) }
-  if y < upper.y or y >= lower.y { return none }
-  upper.x + (lower.x - upper.x) * (y - upper.y) / (lower.y - upper.y)
 }

@@ -1,3 +1,4 @@
+import ./geometry { Span, side }
 import ./helpers { at }
 
 fn slide(edit sweep: Sweep, from: Cm, to: Cm) {
@@ -31,4 +32,28 @@ test "the gap between two swept parts stays unswept" {
   slide(edit sweep, -900, -500)
   slide(edit sweep, 500, 900)
   expect sweep.square_meters() == 80 and sweep.strips[150].stretches.size == 2
+}
+
+type Near = Int where -40 <= it <= 140
+
+fn is_in_triangle(a: Point, b: Point, c: Point, point: Point) -> Bool {
+  sides = [side(a, b, point), side(b, c, point), side(c, a, point)]
+  sides.all(turn => turn > 0) or sides.all(turn => turn < 0)
+}
+
+// The claims tell what's inside by counting cuts, and this tells it another way. It passes over the
+// centimeter next to each edge, which may be rounded either way.
+test "a swing sweeps its triangle" (a: (Near, Near), b: (Near, Near), c: (Near, Near)) {
+  (pivot, from, to) = (at(a.0, a.1), at(b.0, b.1), at(c.0, c.1))
+  var sweep = Sweep(100)
+  sweep.add([pivot, from], [pivot, to])
+  for row, strip in sweep.strips {
+    for x in -45..145 by 3 {
+      point = at(x, row * 10 + 5)
+      edges = [Span { from: pivot, to: from }, Span { from, to }, Span { from: to, to: pivot }]
+      if edges.any(edge => edge.comes_within(point, 1)) { continue }
+      expect strip.stretches.any(stretch => stretch.has(x))
+        == is_in_triangle(pivot, from, to, point)
+    }
+  }
 }
