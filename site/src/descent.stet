@@ -4,7 +4,7 @@ import ./climber { Climber, Controls, is_on_a_kick }
 import ./geometry { Distance, Point, is_within }
 import ./nest { Pose, Watch }
 import ./rope { Rope }
-import ./sweep { Sweep }
+import ./sweep { Sweep, strip_height }
 import ./vector { Vector }
 import ./wrapping { Bend }
 
@@ -34,6 +34,11 @@ pub type Descent {
   claim @rope.bends[0].at == @cliff.stake
   // Whatever happens, it's the same rope on the same cliff, and it has jumped no spur.
   claim every method { @cliff == old @cliff and @rope.is_led_from(old @rope) }
+  // The swept area reaches the sea. It gains all that the rope passes over, and nothing else.
+  claim @sweep.strips.size == @cliff.depth / strip_height
+  claim every pub method {
+    @sweep.is_extended_from(old @sweep, (old @rope).points(), @rope.points())
+  }
   // No count is ever lost or made again, and no bird comes back.
   claim every method {
     every i, before in old @watches {
@@ -45,6 +50,7 @@ pub type Descent {
 pub fn Descent.new(cliff: Cliff) -> Descent {
   claim result.cliff == cliff and result.ticks == 0 and result.rope.bends.size == 1
   claim every watch in result.watches { watch.look.is_empty() and watch.flush is none }
+  claim every strip in result.sweep.strips { strip.stretches.is_empty() }
 
   start = Point { x: cliff.stake.x, y: cliff.stake.y + first_drop }
   Descent {

@@ -147,3 +147,40 @@ test "an anchor can be reached from 1.7 m, counting height off the face" {
   descent.advance(Controls { clip: true })
   expect descent.rope.is_clipped_to(0) == is_offered
 }
+
+fn is_swept(descent: Descent, x: Int, y: Int) -> Bool {
+  descent.sweep.strips[y / 10].stretches.any(stretch => stretch.has(x))
+}
+
+test "a swing in the air sweeps the face below it" {
+  var descent = Descent(wall)
+  lower_to(edit descent, 2400)
+  descent.advance(Controls { kick: true })
+  play(edit descent, Controls { run: -1 }, 1)
+  expect descent.climber.is_airborne() and descent.rope.end.x < 1440
+  expect is_swept(descent, 1460, 2000) and not is_swept(descent, 1430, 2000)
+}
+
+test "reaching over to clip sweeps the triangle between the rope and the anchor" {
+  var descent = Descent(Cliff { ..wall, anchors: [at(1340, 1200)] })
+  lower_to(edit descent, 1200)
+  descent.advance(Controls { clip: true })
+
+  // Halfway down to the anchor, the rope has moved half of those 160 cm.
+  expect descent.sweep.strips[60].stretches == [sweep.Stretch { left: 1420, right: 1500 }]
+
+  // The rope was 12.2 m long, which makes 9.8 m².
+  expect descent.sweep.square_meters() == 10
+}
+
+test "a swing that catches on a spur leaves no gap in the swept area" {
+  var descent = Descent(Cliff { ..wall, spurs: [block("", 1680, 1200)] })
+  lower_to(edit descent, 2400)
+  play(edit descent, Controls { run: 1 }, 2)
+  expect descent.rope.pivot().at == at(1580, 1300)
+  for strip in descent.sweep.strips[5..200] {
+    expect strip.stretches.size == 1 and strip.stretches[0].left == 1500
+  }
+
+  expect is_swept(descent, 1570, 1250) and not is_swept(descent, 1580, 1250)
+}

@@ -105,7 +105,17 @@ pub fn Sweep.new(depth: Size) -> Sweep {
   Sweep { strips: List.filled(depth / strip_height, Strip {}) }
 }
 
+// This is the number of places that were swept, each a centimeter of one strip, to the nearest m².
 pub fn Sweep.square_meters(self) -> Int {
+  spec area = @strips.sum(strip => covered_width(strip.stretches)) * strip_height
+  claim -5000 < result * 10_000 - area <= 5000
+
+  prove every strip in @strips {
+    covered_width(strip.stretches) == strip.stretches.sum(stretch => stretch.right - stretch.left)
+  } by {
+    widths_add_up(strip.stretches, 10_000)
+  }
+
   width = @strips.sum(strip => strip.stretches.sum(stretch => stretch.right - stretch.left))
   (width * strip_height + 5000) / 10_000
 }
@@ -178,4 +188,30 @@ fn Sweep.fill(edit self, outline: [Point]) {
     crossings.sort()
     @strips[row].add_pairs(crossings)
   }
+}
+
+spec fn covered_width(stretches: [Stretch]) -> Int {
+  range_list(-10_000, 10_000).count(x => covers(stretches, x))
+}
+
+// Since the stretches are apart, adding up their widths counts each place once.
+proof fn widths_add_up(stretches: [Stretch], end: Int) {
+  require are_apart(stretches) and -10_000 <= end <= 10_000
+  decreases end + 10_000
+  claim range_list(-10_000, end).count(x => covers(stretches, x))
+    == stretches.sum(stretch => min(stretch.right, end) - min(stretch.left, end))
+
+  if end > -10_000 {
+    widths_add_up(stretches, end - 1)
+    adds_one_place(stretches, end - 1)
+  }
+}
+
+proof fn adds_one_place(stretches: [Stretch], x: Int) {
+  require are_apart(stretches)
+  claim stretches.sum(stretch => min(stretch.right, x + 1) - min(stretch.left, x + 1))
+    == stretches.sum(stretch => min(stretch.right, x) - min(stretch.left, x))
+      + (if covers(stretches, x) { 1 } else { 0 })
+
+  if stretches.size > 0 { adds_one_place(stretches[..stretches.size - 1], x) }
 }
