@@ -2,18 +2,9 @@ import random
 import ./climber { Controls }
 import ./descent { Descent, reach }
 import ./geometry { is_within, side }
+import ./helpers { wardens_descent }
 import ./nest { ticks_per_second }
 import ./survey
-import ./warden { Warden }
-
-fn wardens_descent(cliff: Cliff) -> Descent {
-  var descent = Descent(cliff), warden = Warden()
-  while not descent.is_over() and descent.ticks < 120 * ticks_per_second {
-    descent.advance(warden.decide(descent))
-  }
-
-  descent
-}
 
 test "every cliff can be surveyed in full, within par, without flushing a bird" {
   cliff = cliffs[each(0..cliffs.size)]

@@ -42,3 +42,15 @@ pub fn finish(tab: BrowserTab) {
   expect becomes_true(60s, () => tab.count(css(".report")) == 1)
   tab.key_up("down")
 }
+
+// The rectangles of the swept area as it's drawn, each as its left, top and right.
+pub fn swept_strips(tab: BrowserTab) -> List<(Int, Int, Int)> {
+  path = tab.attribute(css(".swept"), "d") else ""
+  path.split('M').list().filter_map(strip => {
+    numbers =
+      strip.replace("H", " ").replace("v", " ").words().list().filter_map(word => word.to_int())
+    (left, top, right) = (try numbers.get(0), try numbers.get(1), try numbers.get(2))
+    expect strip == "{left} {top}H{right}v10H{left}Z"
+    (left, top, right)
+  })
+}

@@ -1,17 +1,7 @@
 import test_tabs { BrowserTab, css, wait }
-import ./playing { finish, hold, lower_to, open_game, points_of, rope_end }
+import ./playing { finish, hold, lower_to, open_game, points_of, rope_end, swept_strips }
 
 with test_tabs
-
-// The rectangles of the swept area as it's drawn, each as its left, top and right.
-fn swept_strips(tab: BrowserTab) -> List<(Int, Int, Int)> {
-  path = tab.attribute(css(".swept"), "d") else ""
-  path.split('M').list().filter_map(strip => {
-    numbers =
-      strip.replace("H", " ").replace("v", " ").words().list().filter_map(word => word.to_int())
-    (try numbers.get(0), try numbers.get(1), try numbers.get(2))
-  })
-}
 
 fn is_swept(tab: BrowserTab, x: Int, y: Int) -> Bool {
   swept_strips(tab).any(((left, top, right)) => left <= x < right and top <= y < top + 10)
@@ -46,6 +36,7 @@ test "the survey tells which nest was counted, and that the rope later flushed i
   expect tab.texts(css("li:first-child .disturbance"))[0].starts_with("Flushed by the rope at 1")
   expect tab.count(css("li:nth-child(2) .disturbance")) == 0
   expect tab.texts(css(".totals")) == ["In all: 4 eggs and 0 chicks."]
+  expect tab.texts(css(".badge-number.filled")) == ["1"]
   expect tab.texts(css(".report .is-counted")) == ["1"]
   expect tab.texts(css(".report .is-flushed")) == ["1", "3"]
 }

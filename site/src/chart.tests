@@ -1,0 +1,84 @@
+// A player steers by what's drawn, so each cliff's drawings are read back and compared with its
+// rules.
+import test_tabs { BrowserTab, becomes_true, css }
+import ./cliff { Cliff }
+import ./coast { cliffs }
+import ./geometry { Point }
+import ./helpers { wardens_descent }
+import ./playing { open_game, points_of, swept_strips }
+
+with test_tabs
+
+fn placed(kind: Str, at: Point) -> Text { "{kind}[transform='translate({at.x} {at.y})']" }
+
+fn pairs(points: [Point]) -> List<(Int, Int)> { points.map(point => (point.x, point.y)) }
+
+fn outline_of(points: [Point]) -> Text {
+  "M{points.map(point => "{point.x} {point.y}").join("L")}Z"
+}
+
+fn expect_map(tab: BrowserTab, map: Str, cliff: Cliff) {
+  expect tab.count(css("{map} .zone")) == cliff.nests.size
+  for i, nest in cliff.nests {
+    mark = placed("{map} .mark", nest.at)
+    expect tab.attribute(css("{mark} .zone"), "r") == "{nest.alarm}"
+    expect tab.texts(css("{mark} text")) == ["{i + 1}"]
+  }
+
+  expect tab.count(css("{map} .spur")) == cliff.spurs.size
+  for spur in cliff.spurs {
+    expect tab.count(css("{map} .spur[d='{outline_of(spur.corners)}']")) == 1
+  }
+
+  expect tab.count(css("{map} .pin")) == cliff.anchors.size
+  for i, anchor in cliff.anchors {
+    expect tab.texts(css(placed("{map} .pin", anchor))) == [["A", "B", "C"][i]]
+  }
+}
+
+test "every ring, spur and anchor is drawn where the rules have it, on the cliff and the overview" {
+  cliff = cliffs[each(0..cliffs.size)]
+  tab = open_game(cliff.name)
+  expect_map(tab, ".overview", cliff)
+
+  expect tab.count(css(".ledge")) == cliff.nests.size
+  for nest in cliff.nests {
+    ledge = placed(".ledge", nest.at)
+    expect tab.attribute(css("{ledge} .alarm"), "r") == "{nest.alarm}"
+    expect tab.attribute(css("{ledge} .sight"), "r") == "{nest.alarm + 240}"
+    expect tab.attribute(css("{ledge} .band"), "r") == "{nest.alarm + 120}"
+    expect tab.attribute(css("{ledge} .band"), "stroke-width") == "240"
+  }
+
+  expect tab.count(css(".crag")) == cliff.spurs.size
+  for spur in cliff.spurs {
+    expect tab.count(css(".crag[d='{outline_of(spur.corners)}']")) == 1
+  }
+
+  expect tab.count(css(".anchor")) == cliff.anchors.size
+  for anchor in cliff.anchors { expect tab.count(css(placed(".anchor", anchor))) == 1 }
+}
+
+// Between them, these two have every alarm distance, and kicks, clips and catches.
+test "the survey draws every swept stretch, and lists every count, as the rules have them" {
+  set_time_limit(120s)
+  cliff = cliffs[each(3, 4)]
+  descent = wardens_descent(cliff)
+  tab = open_game(cliff.name)
+  tab.set_frame_rate(10)
+  tab.click("Pause")
+  tab.click("Watch the warden")
+  expect becomes_true(60s, () => tab.count(css(".report")) == 1)
+  expect_map(tab, ".report", cliff)
+
+  var stretches = List<(Int, Int, Int)>()
+  for row, strip in descent.sweep.strips {
+    for stretch in strip.stretches { stretches.push((stretch.left, row * 10, stretch.right)) }
+  }
+
+  expect stretches.size > 400 and swept_strips(tab) == stretches
+  expect tab.texts(css(".amount"))[3] == "{descent.sweep.square_meters()} m²"
+  expect points_of(tab, ".report .line") == pairs(descent.rope.path())
+  expect tab.texts(css(".nest-name")) == cliff.nests.map(nest => nest.name)
+  expect tab.texts(css(".finding")) == descent.watches.map(survey.finding)
+}
