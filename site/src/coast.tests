@@ -2,9 +2,10 @@ import random
 import ./climber { Controls }
 import ./descent { Descent, reach }
 import ./geometry { is_within, side }
-import ./helpers { wardens_descent }
+import ./helpers { is_taut, wardens_descent }
 import ./nest { ticks_per_second }
 import ./survey
+import ./warden { Warden }
 
 test "every cliff can be surveyed in full, within par, without flushing a bird" {
   cliff = cliffs[each(0..cliffs.size)]
@@ -59,4 +60,44 @@ test "in wild play, the rope never refuses a step, and the climber stays on the 
     expect 0 < descent.rope.end.x < 3000 and descent.rope.end.y > 0
     expect descent.climber.velocity.length() < 2500.0
   }
+}
+
+// Wild play from the top seldom meets an anchor, so this starts where the warden clips one. The
+// claims would let the rope refuse every clip.
+test "in wild play round an anchor, whatever is offered works, and the rope stays taut" {
+  cliff = cliffs[each(2..cliffs.size)]
+  var rng = random.new(each(0..6)), descent = Descent(cliff), warden = Warden()
+  var clips_to_go = 1 + rng.below(cliff.route.count(leg => leg == :clip))
+  while clips_to_go > 0 {
+    controls = warden.decide(descent)
+    if controls.clip { clips_to_go -= 1 }
+    descent.advance(controls)
+  }
+
+  var controls = Controls {}, presses = 0
+  for _ in 0..40 * ticks_per_second {
+    if descent.is_over() { break }
+    if rng.chance(0.02) {
+      controls = Controls {
+        run: rng.between(-1, 1),
+        feed: rng.between(-1, 1),
+        kick: rng.chance(0.2),
+      }
+    }
+
+    offer = if rng.chance(0.05) { descent.offer() } else { none }
+    var unchecked = copy descent.climber
+    unchecked.step(controls, descent.rope.pivot().at, cliff.spurs)
+    descent.advance(Controls { ..controls, clip: offer is not none })
+    match offer {
+      some(:clip(anchor)) => expect descent.rope.is_clipped_to(anchor)
+      some(:unclip(anchor)) => expect not descent.rope.is_clipped_to(anchor)
+      none => expect descent.rope.end == unchecked.at.rounded()
+    }
+
+    if offer is not none { presses += 1 }
+    expect is_taut(descent.rope)
+  }
+
+  expect presses > 0
 }

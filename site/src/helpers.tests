@@ -1,7 +1,8 @@
 import ./cliff { Cliff }
 import ./descent { Descent }
-import ./geometry { Cm, Point }
+import ./geometry { Cm, Point, side }
 import ./nest { ticks_per_second }
+import ./rope { Rope }
 import ./spur { Spur }
 import ./warden { Warden }
 
@@ -21,4 +22,18 @@ pub fn wardens_descent(cliff: Cliff) -> Descent {
   }
 
   descent
+}
+
+// Every bend has to pull against its rock. There's only one such way to lay a rope that goes round
+// each spur as its end did.
+pub fn is_taut(rope: Rope) -> Bool {
+  path = rope.path()
+  for i, bend in rope.bends {
+    :spur(index, turn) = bend.hold else continue
+    if side(path[i - 1], bend.at, path[i + 1]) * turn < 0 { return false }
+    if side(path[i - 1], bend.at, rope.spurs[index].center) * turn <= 0 { return false }
+    if not rope.spurs[index].corners.has(bend.at) { return false }
+  }
+
+  true
 }

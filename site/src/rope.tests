@@ -1,6 +1,6 @@
 import random
 import ./geometry { Cm, side }
-import ./helpers { at, block }
+import ./helpers { at, block, is_taut }
 
 // The corners of these are in line with one another and with the stake, so ties are common.
 const spurs: List<Spur> = [
@@ -99,20 +99,6 @@ test "an anchor can't be reached through a spur" {
 
 type Column = Int where -5 <= it <= 5
 type Row = Int where 1 <= it <= 12
-
-// Every bend has to pull against its rock. There's only one such way to lay a rope that goes round
-// each spur as its end did.
-fn is_taut(rope: Rope) -> Bool {
-  path = rope.path()
-  for i, bend in rope.bends {
-    :spur(index, turn) = bend.hold else continue
-    if side(path[i - 1], bend.at, path[i + 1]) * turn < 0 { return false }
-    if side(path[i - 1], bend.at, spurs[index].center) * turn <= 0 { return false }
-    if not spurs[index].corners.has(bend.at) { return false }
-  }
-
-  true
-}
 
 fn grazes(spur: Spur, from: Point, to: Point) -> Bool {
   spur.corners.any(corner => {
