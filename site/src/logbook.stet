@@ -14,6 +14,12 @@ pub fn Logbook.stars(self, cliff: Str) -> Stars { @bests.get(cliff)?.stars else 
 // returns whether it's a new best.
 pub fn Logbook.enter(edit self, cliff: Str, attempt: Best) -> Bool {
   claim @stars(cliff) == max(old @stars(cliff), attempt.stars)
+  spec is_better = match (old @bests).get(cliff) {
+    some(best) => (attempt.stars, best.ticks) > (best.stars, attempt.ticks)
+    none => true
+  }
+
+  claim result == (attempt.stars > 0 and is_better)
   claim if result { @bests.get(cliff) == attempt } else { identical(self, old self) }
   claim every name, best in old @bests { name == cliff or @bests.get(name) == best }
 

@@ -45,3 +45,26 @@ test "the warden's survey isn't the player's" with test_tabs {
   tab.click("All cliffs")
   expect first_cliffs_stars(tab) == "0 of 3 stars"
 }
+
+test "a survey goes in the logbook under its own cliff" with test_tabs {
+  set_time_limit(120s)
+  tab = open_game("Anvil Cove")
+  tab.set_frame_rate(10)
+  for y in [780, 2030] {
+    lower_to(tab, y)
+    wait(1s)
+  }
+
+  lower_to(tab, 2700)
+  hold(tab, "right", 2200ms)
+  wait(2s)
+  lower_to(tab, 3400)
+  hold(tab, "left", 3s)
+  lower_to(tab, 3800)
+  wait(3s)
+  finish(tab)
+  expect tab.texts(css(".amount"))[0] == "4 of 4"
+
+  tab.click("All cliffs")
+  expect tab.count(css(".best")) == 1 and tab.count(css("li:nth-child(2) .best")) == 1
+}
