@@ -18,6 +18,7 @@ fn outline_of(points: [Point]) -> Text {
 }
 
 fn expect_map(tab: BrowserTab, map: Str, cliff: Cliff) {
+  expect tab.attribute(css("{map} .chart"), "viewBox") == "-60 -140 3120 {cliff.depth + 420}"
   expect tab.count(css("{map} .zone")) == cliff.nests.size
   for i, nest in cliff.nests {
     mark = placed("{map} .mark", nest.at)
@@ -41,6 +42,7 @@ test "every ring, spur and anchor is drawn where the rules have it, on the cliff
   tab = open_game(cliff.name)
   expect_map(tab, ".overview", cliff)
 
+  expect tab.attribute(css("svg[aria-label='The cliff']"), "viewBox") == "0 0 3000 {cliff.depth}"
   expect tab.count(css(".ledge")) == cliff.nests.size
   for nest in cliff.nests {
     ledge = placed(".ledge", nest.at)
@@ -79,6 +81,7 @@ test "the survey draws every swept stretch, and lists every count, as the rules 
   expect stretches.size > 400 and swept_strips(tab) == stretches
   expect tab.texts(css(".amount"))[3] == "{descent.sweep.square_meters()} m²"
   expect points_of(tab, ".report .line") == pairs(descent.rope.path())
+  expect tab.count(css(".report .here[cx='{descent.rope.end.x}'][cy='{descent.rope.end.y}']")) == 1
   expect tab.texts(css(".nest-name")) == cliff.nests.map(nest => nest.name)
   expect tab.texts(css(".finding")) == descent.watches.map(survey.finding)
 }

@@ -41,3 +41,9 @@ test "the rope's story tells each catch once, in order" {
     "unclipped from anchor B", "came off the Tooth", "came off the Anvil",
   ]
 }
+
+test "a flush is put down to the climber, if the climber was too close" {
+  watches = finished(Controls { run: 1 }, 2).watches
+  expect disturbance(watches[1]) is none
+  expect (disturbance(watches[2]) else "").starts_with("Flushed by the climber at 1")
+}
