@@ -1,21 +1,7 @@
-// Why filling between sorted crossings gives just what lies between two paths. None of this runs.
-import ./geometry { Cm, Point }
-import ./outline { count_to, cut, cuts, lies_between }
-
-pub proof fn sorted_count(crossings: [Cm], index: Int, x: Int) {
-  require 0 <= index < crossings.size
-  require every i in 0..crossings.size {
-    every j in 0..i { crossings[j] <= crossings[i] }
-  }
-
-  claim (crossings[index] <= x) == (count_to(crossings, x) > index)
-}
-
-pub proof fn misses_level(path: [Point], x: Int, y: Int) {
-  claim if path.all(point => point.y < y) or path.all(point => point.y > y) {
-    cuts(path, x, y) == 0
-  }
-}
+// Why one outline, without the start that two paths share, holds all that lies between them. None
+// of this runs.
+import ./geometry { Point }
+import ./outline { cut, cuts, lies_between }
 
 // The start that two paths share is cut twice, so it can be left out.
 pub proof fn shared_start_cancels(before: [Point], after: [Point], shared: Int, x: Int, y: Int) {

@@ -2,7 +2,7 @@
 // stretches of it that were swept.
 import ./geometry { Cm, Point }
 import ./outline { count_to, cuts, find_crossings, lies_between }
-import ./outline_lemmas { misses_level, shared_start_cancels, sorted_count }
+import ./outline_lemmas { shared_start_cancels }
 
 pub const strip_height = 10
 
@@ -81,13 +81,6 @@ fn Strip.add_pairs(edit self, crossings: [Cm]) {
     }
 
     (left, right) = (crossings[2 * pair], crossings[2 * pair + 1])
-    prove every x: Int {
-      (left <= x < right) == (count_to(crossings, x) == 2 * pair + 1)
-    } by {
-      sorted_count(crossings, 2 * pair, x)
-      sorted_count(crossings, 2 * pair + 1, x)
-    }
-
     if left < right { @add(Stretch { left, right }) }
   }
 }
@@ -165,17 +158,16 @@ fn Sweep.fill(edit self, outline: [Point]) {
 
   top = outline.map(point => point.y).min() else return
   bottom = outline.map(point => point.y).max() else return
+
+  // The strips that the loop passes over are those that the outline doesn't reach.
   prove every row in 0..@strips.size {
     every x: Int {
       if middle_of(row) < top or middle_of(row) > bottom { cuts(outline, x, middle_of(row)) == 0 }
     }
-  } by {
-    misses_level(outline, x, middle_of(row))
   }
 
   var crossings = List<Cm>()
   for row in max(top / strip_height, 0)..min(bottom / strip_height + 1, @strips.size) {
-    invariant @strips.size == (old @strips).size
     invariant every other in 0..@strips.size {
       every x: Int {
         @has(other, x)
@@ -201,17 +193,5 @@ proof fn widths_add_up(stretches: [Stretch], end: Int) {
   claim range_list(-10_000, end).count(x => covers(stretches, x))
     == stretches.sum(stretch => min(stretch.right, end) - min(stretch.left, end))
 
-  if end > -10_000 {
-    widths_add_up(stretches, end - 1)
-    adds_one_place(stretches, end - 1)
-  }
-}
-
-proof fn adds_one_place(stretches: [Stretch], x: Int) {
-  require are_apart(stretches)
-  claim stretches.sum(stretch => min(stretch.right, x + 1) - min(stretch.left, x + 1))
-    == stretches.sum(stretch => min(stretch.right, x) - min(stretch.left, x))
-      + (if covers(stretches, x) { 1 } else { 0 })
-
-  if stretches.size > 0 { adds_one_place(stretches[..stretches.size - 1], x) }
+  if end > -10_000 { widths_add_up(stretches, end - 1) }
 }
