@@ -39,6 +39,12 @@ pub type Descent {
   claim every pub method {
     @sweep.is_extended_from(old @sweep, (old @rope).points(), @rope.points())
   }
+  // A nest is only ever judged by where the climber and the rope really are.
+  claim every pub method {
+    every i, before in old @watches {
+      identical(@watches[i], before) or nest.follows(before, @watches[i], @pose(), @ticks)
+    }
+  }
   // No count is ever lost or made again, and no bird comes back.
   claim every method {
     every i, before in old @watches {
