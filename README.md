@@ -43,32 +43,48 @@ Where the brief was silent, these were decided:
 
 ### Proved
 
-The rules work in whole centimeters, 120 times a second. These hold at every one of those ticks.
+The rules work in whole centimeters, 120 times a second. These hold at every one of those ticks of a
+descent, on any cliff and with any controls. They say nothing of the moments between two ticks.
 
-- **The rope never passes through a spur.** No point of it is inside one, and a move leaves it going
-  round each spur the same way that the climber went. This is checked on every move, and a move that
-  fails is refused. What's proved is that the check can't be skipped, and that it lets no rope into
-  the rock. (`rope.stet`, `spur.stet`)
-- **The rope unwraps in exactly the reverse order that it wrapped.** Its log is only added to, and
-  whatever it comes off is the latest thing that it's still on. Moving never takes it out of an
-  anchor. (`rope.stet`)
+- **The rope never passes through a spur.** No point of it is inside one, and after any move, clip or
+  unclip it has gone round each spur as many times as the climber has, and the same way. This is
+  checked on every change, and one that fails is refused. What's proved is that the check can't be
+  skipped, and that it's enough. That takes a spur to be convex, with its corners clockwise round its
+  center, which is only tested, for the five cliffs. (`spur.stet`, `rope.stet`, `descent.stet`)
+- **The rope unwraps in exactly the reverse order that it wrapped.** It's one rope for the whole
+  descent, its log is only added to, and whatever it comes off is the latest thing that it's still
+  on. That it does come off when it should is only tested. (`rope.stet`, `descent.stet`)
+- **A clip holds everything above it.** The clips change only when the player asks, by one anchor
+  that's within 1.7 m, and only the latest is ever undone. The first anchor within reach is always
+  offered, unless it's clipped and the rope is held further down. That the rope then takes the clip is
+  only tested. (`rope.stet`, `descent.stet`)
 - **A nest counts once, after a steady look from outside its alarm distance.** It counts exactly when
-  it has been looked at for 150 ticks in a row, and the count never changes afterward. (`nest.stet`,
-  `descent.stet`)
+  it has been looked at for 150 ticks in a row, never from the air, and the count never changes
+  afterward. The claims take the look's length, sway and range from the code, so tests pin those three
+  numbers. (`nest.stet`, `descent.stet`)
 - **A bird flushes when, and only when, the climber or some point of the rope is within its alarm
-  distance.** (`nest.stet`, `geometry.stet`, `descent.stet`)
-- No part of the swept area is stored twice. (`sweep.stet`)
-- Stars are given as described above, and a worse survey never lowers the stars in the logbook.
-  (`survey.stet`, `logbook.stet`)
+  distance,** and it never comes back. It's told the climber's own place, to the nearest centimeter,
+  and height, rounded up. That height is never over 3.52 m. (`nest.stet`, `geometry.stet`,
+  `climber.stet`, `descent.stet`)
+- **The swept area is all that lay between the rope at one tick and the next, and nothing else,** even
+  in the air or at a clip. It's measured along the middle of each whole 10 cm strip from the top to the
+  sea, with its edges right to a centimeter. Its size counts each part once, to the nearest square
+  meter. The proof stops at the stored strips, and drawing them is only tested. (`outline.stet`,
+  `sweep.stet`, `descent.stet`)
+- Stars are given as described above. The logbook takes a survey exactly when it has a star, and beats
+  that cliff's best on stars or else on time. (`survey.stet`, `logbook.stet`)
 
 ### Only tested
 
-- That the rope catches on the right corners, stays taut and comes free again. In random walks it's
-  refused only where the step itself meets rock, and in random play it's never refused.
+- That the rope catches on the right corners, stays taut and comes free again. In random walks, a step
+  or a clip is refused only where it meets rock, and in random play neither is ever refused.
 - How the climber moves, which is worked out in floats.
-- Which area the rope swept, and how large that is. It's measured in strips 10 cm high.
-- That every cliff can be done for three stars, as the warden does with a player's controls.
-- All that the page shows and saves, and its keys and buttons. The sound is only tested not to fail.
+- That every cliff can be done for three stars, as the warden does with a player's controls, and that
+  no two anchors are within reach at once.
+- The page: that it plays 120 ticks a second, what it shows and saves, and its keys and buttons. On
+  every cliff, each ring, spur and anchor is read back and compared with the rules. On two, so is each
+  stretch of the survey's swept area. The scenery isn't checked, and the sound is only tested not to
+  fail.
 
 ## The code
 
@@ -76,7 +92,8 @@ It's all in `site/src`.
 
 | | |
 |-|-|
-| Rules | `geometry`, `spur`, `wrapping`, `rope`, `nest`, `climber`, `sweep`, `descent`, `survey`, `logbook`, `news` |
+| Rules | `geometry`, `spur`, `wrapping`, `rope`, `nest`, `climber`, `outline`, `sweep`, `descent`, `survey`, `logbook`, `news` |
+| Lemmas | `spur_lemmas`, `outline_lemmas` |
 | Cliffs | `cliff`, `coast`, `warden` |
 | State | `game`, `input`, `announcer` |
 | Views | `app`, `menus`, `hud`, `report`, `chart`, `scene`, `ledge`, `figures`, `scenery`, `rockface` |
