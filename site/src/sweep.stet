@@ -159,7 +159,7 @@ fn Sweep.fill(edit self, outline: [Point]) {
   top = outline.map(point => point.y).min() else return
   bottom = outline.map(point => point.y).max() else return
 
-  // The strips that the loop passes over are those that the outline doesn't reach.
+  // The loop below skips only strips that the outline doesn't reach.
   prove every row in 0..@strips.size {
     every x: Int {
       if middle_of(row) < top or middle_of(row) > bottom { cuts(outline, x, middle_of(row)) == 0 }

@@ -7,6 +7,9 @@ pub Vector is vector
 pub fn Vector.of(point: Point) -> Vector { Vector { x: F64(point.x), y: F64(point.y) } }
 
 pub fn Vector.rounded(self) -> Point {
+  claim if -10_000.0 <= @x <= 10_000.0 { F64(result.x) == @x.round() }
+  claim if -10_000.0 <= @y <= 10_000.0 { F64(result.y) == @y.round() }
+
   Point {
     x: @x.round().to_int_clamped(-10_000, 10_000),
     y: @y.round().to_int_clamped(-10_000, 10_000),
