@@ -1,3 +1,4 @@
+import ./coast { cliffs }
 import ./helpers { at, block }
 import ./nest { Alarm, Nest, ticks_per_second }
 import ./spur { Spur }
@@ -90,6 +91,19 @@ test "after clipping an anchor from one side, the climber goes on nearly straigh
   descent.advance(Controls { clip: true })
   lower_to(edit descent, 2400)
   expect (descent.rope.end.x - 1450).abs() < 100
+}
+
+test "hauling in takes the climber back up past a spur that the rope is caught on" {
+  var descent = Descent(cliffs[1])
+  lower_to(edit descent, 1200)
+  while descent.rope.end.x < 1700 { descent.advance(Controls { run: 1 }) }
+  while descent.rope.end.y < 2000 { descent.advance(Controls { run: 1, feed: 1 }) }
+  play(edit descent, Controls { run: -1 }, 2)
+  play(edit descent, Controls {}, 2)
+  expect descent.rope.pivot().hold is :spur(0, _)
+
+  play(edit descent, Controls { feed: -1 }, 15)
+  expect descent.rope.pivot().hold == :stake and descent.rope.end.y <= 110
 }
 
 // Bounds straight down over a nest until its bird flushes. This gives the culprit, and the climber
