@@ -101,3 +101,41 @@ test "in wild play round an anchor, whatever is offered works, and the rope stay
 
   expect presses > 0
 }
+
+// Follows the warden for a while, clips and all, and then plays wildly, stopping short of the boat.
+fn astray(cliff: Cliff, seed: Int) -> Descent {
+  var rng = random.new(seed), descent = Descent(cliff), warden = Warden(), controls = Controls {}
+  guided = rng.below(15 * ticks_per_second)
+  for tick in 0..guided + 15 * ticks_per_second {
+    if descent.rope.end.y > cliff.depth - 600 { break }
+    if rng.chance(0.01) {
+      feed = if rng.chance(0.5) { 1 } else { rng.between(-1, 1) }
+      controls = Controls { run: rng.between(-1, 1), feed, kick: rng.chance(0.2) }
+    }
+
+    descent.advance(if tick < guided { warden.decide(descent) } else { controls })
+  }
+
+  descent
+}
+
+// The claims would let the climber be stuck anywhere.
+test "from anywhere, hauling in leads back to the latest clip, or else to the stake" {
+  set_time_limit(120s)
+  var descent = astray(cliffs[each(1..cliffs.size)], each(0..30))
+  fixing = descent.rope.bends.last_where(bend => bend.hold is not :spur(..)) else panic("no stake")
+  for _ in 0..40 * ticks_per_second { descent.advance(Controls { feed: -1 }) }
+  expect descent.rope.pivot() == fixing and is_within(descent.rope.end, 0, fixing.at, 111)
+}
+
+// Running is for getting off the top of a spur.
+test "from anywhere, paying out and running from side to side leads to the boat" {
+  set_time_limit(120s)
+  var descent = astray(cliffs[each(1..cliffs.size)], each(0..30))
+  for turn in 0..20 {
+    controls = Controls { feed: 1, run: if turn % 2 == 0 { 1 } else { -1 } }
+    for _ in 0..2 * ticks_per_second { descent.advance(controls) }
+  }
+
+  expect descent.is_over()
+}
