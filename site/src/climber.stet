@@ -1,8 +1,8 @@
 // How the climber moves: as a pendulum with legs. Lengths are in centimeters, and times in seconds.
-import ./geometry { Point }
 import ./nest { ticks_per_second }
 import ./spur { Spur }
 import ./vector { Vector }
+import ./wrapping { Bend }
 
 pub const face_width = 3000
 pub const body_radius = 55.0
@@ -49,11 +49,14 @@ pub spec fn is_on_a_kick(out: F64, speed: F64) -> Bool {
 
 // Moves the climber on by one tick. Slack is taken in at once, so the rope needs no length of its
 // own.
-pub fn Climber.step(edit self, controls: Controls, pivot: Point, spurs: [Spur]) {
+pub fn Climber.step(edit self, controls: Controls, pivot: Bend, spurs: [Spur]) {
   claim if is_on_a_kick(old @out, old @out_speed) { is_on_a_kick(@out, @out_speed) }
 
   @bounce(controls.kick)
-  @swing(controls, Vector.of(pivot))
+
+  // A spur only bends the rope, so hauling in takes the climber on round its corner.
+  shortest = if pivot.hold is :spur(..) { 0.0 } else { shortest_rope }
+  @swing(controls, Vector.of(pivot.at), shortest)
   for spur in spurs { @keep_off(spur) }
   @keep_on_face()
 }
@@ -67,11 +70,11 @@ fn Climber.bounce(edit self, wants_kick: Bool) {
   if @out <= 0.0 { (@out, @out_speed) = (0.0, 0.0) }
 }
 
-fn Climber.swing(edit self, controls: Controls, pivot: Vector) {
+fn Climber.swing(edit self, controls: Controls, pivot: Vector, shortest: F64) {
   radius = (@at - pivot).length()
   along = (@at - pivot).direction()
   sideways = @sideways_speed(controls.run, along.turned(), radius)
-  outward = @outward_speed(controls.feed, along, radius)
+  outward = @outward_speed(controls.feed, along, radius - shortest)
 
   // The speeds turn with the rope, so that a free swing neither gains nor loses height.
   new_along = (along * max(radius, shortest_rope) + along.turned() * (sideways * tick)).direction()
@@ -88,12 +91,13 @@ fn Climber.sideways_speed(self, run: Axis, across: Vector, radius: F64) -> F64 {
   speed.sign() * max(speed.abs() * (1.0 - scuff * tick) - held * tick, 0.0)
 }
 
-// The climber falls along the rope until it's running as fast as it's being fed.
-fn Climber.outward_speed(self, feed: Axis, along: Vector, radius: F64) -> F64 {
+// The climber falls along the rope until it's running as fast as it's being fed. `spare` is how
+// much more could be hauled in.
+fn Climber.outward_speed(self, feed: Axis, along: Vector, spare: F64) -> F64 {
   fed = match feed {
     1 => if @is_airborne() { bound_down_speed } else { walk_down_speed }
-    -1 if radius > shortest_rope => -haul_speed
-    else => if radius < shortest_rope - 30.0 { walk_down_speed / 2.0 } else { 0.0 }
+    -1 if spare > 0.0 => -haul_speed
+    else => if spare < -30.0 { walk_down_speed / 2.0 } else { 0.0 }
   }
 
   speed = @velocity.dot(along)

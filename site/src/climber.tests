@@ -1,10 +1,10 @@
 import ./helpers { at, block }
 
-const pivot = at(1500, 0)
+const pivot = Bend { at: at(1500, 0), hold: :stake }
 
 fn hanging(degrees: F64, length: F64 = 1000.0) -> Climber {
   angle = degrees.to_radians()
-  Climber { at: Vector.of(pivot) + Vector { x: angle.sin(), y: angle.cos() } * length }
+  Climber { at: Vector.of(pivot.at) + Vector { x: angle.sin(), y: angle.cos() } * length }
 }
 
 fn after(take climber: Climber, controls: Controls, seconds: Int, spurs: [Spur] = []) -> Climber {
@@ -28,7 +28,7 @@ test "boots hold a small angle, and slip back from a large one" {
 test "running leans the rope out to 50 degrees, and doesn't stretch it" {
   climber = after(hanging(0.0), Controls { run: -1 }, 30)
   expect degrees_of(climber).is_near(-50.0, 1.0)
-  expect (climber.at - Vector.of(pivot)).length().is_near(1000.0, 0.01)
+  expect (climber.at - Vector.of(pivot.at)).length().is_near(1000.0, 0.01)
 }
 
 test "a kick lets go of the face, so the climber swings back, and lands within two seconds" {

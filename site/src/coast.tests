@@ -54,7 +54,7 @@ test "in wild play, the rope never refuses a step, and the climber stays on the 
 
     if descent.offer() is not none and rng.chance(0.02) { descent.advance(Controls { clip: true }) }
     var unchecked = copy descent.climber
-    unchecked.step(controls, descent.rope.pivot().at, cliff.spurs)
+    unchecked.step(controls, descent.rope.pivot(), cliff.spurs)
     descent.advance(controls)
     expect descent.rope.end == unchecked.at.rounded()
     expect 0 < descent.rope.end.x < 3000 and descent.rope.end.y > 0
@@ -87,7 +87,7 @@ test "in wild play round an anchor, whatever is offered works, and the rope stay
 
     offer = if rng.chance(0.05) { descent.offer() } else { none }
     var unchecked = copy descent.climber
-    unchecked.step(controls, descent.rope.pivot().at, cliff.spurs)
+    unchecked.step(controls, descent.rope.pivot(), cliff.spurs)
     descent.advance(Controls { ..controls, clip: offer is not none })
     match offer {
       some(:clip(anchor)) => expect descent.rope.is_clipped_to(anchor)

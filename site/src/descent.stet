@@ -172,7 +172,7 @@ fn Descent.move(edit self, controls: Controls) {
   claim @rope.fixings() == (old @rope).fixings() and @rope.is_held_like(old @rope, none)
 
   start = @climber.at
-  @climber.step(controls, @rope.pivot().at, @cliff.spurs)
+  @climber.step(controls, @rope.pivot(), @cliff.spurs)
   to = @climber.at.rounded()
   if to != @rope.end and not @rope.move_to(to) {
     @climber = Climber { ..@climber, at: start, velocity: Vector {} }
