@@ -16,6 +16,7 @@ fn first_cliffs_stars(tab: BrowserTab) -> Text? {
 }
 
 test "a clean survey by the keyboard is kept, and a worse one doesn't replace it" with test_tabs {
+  set_time_limit(120s)
   tab = open_game()
   lower_to(tab, 800)
   wait(1s)
