@@ -71,3 +71,11 @@ test "the warden shows a clean way down, and then hands over the rope" {
   wait(1s)
   expect rope_end(tab) == (1200, 200)
 }
+
+test "holding Escape a little too long leaves the game paused" {
+  tab = open_game()
+  tab.key_down("escape")
+  tab.key_repeat("escape")
+  tab.key_up("escape")
+  expect tab.is_visible("Carry on")
+}

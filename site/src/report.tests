@@ -1,4 +1,4 @@
-import test_tabs { BrowserTab, css, wait }
+import test_tabs { BrowserTab, becomes_true, css, wait }
 import ./playing { finish, hold, lower_to, open_game, points_of, rope_end, swept_strips }
 
 with test_tabs
@@ -73,4 +73,22 @@ test "the next descent starts afresh, with no key still held" {
   expect tab.count(css(".ledge")) == 4 and tab.count(css(".flushed")) == 0
   hold(tab, "down", 1s)
   expect rope_end(tab).1 > 400
+}
+
+test "the key that took the climber to the boat doesn't scroll the survey, but a new press does" {
+  set_time_limit(120s)
+  tab = open_game()
+  tab.resize(844, 390)
+  tab.set_frame_rate(10)
+  tab.key_down("down")
+  expect becomes_true(20s, () => tab.count(css(".report")) == 1)
+  for _ in 0..8 { tab.key_repeat("down") }
+  tab.key_up("down")
+  wait(1s)
+  expect tab.bounding_box(css(".report h2")).y > 0.0
+
+  tab.key_down("down")
+  for _ in 0..8 { tab.key_repeat("down") }
+  tab.key_up("down")
+  expect becomes_true(2s, () => tab.bounding_box(css(".report h2")).y < -100.0)
 }
