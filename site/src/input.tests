@@ -1,5 +1,6 @@
 import test_tabs { BrowserTab, css, wait }
-import ./playing { hold, lower_to, open_game, rope_end }
+import ./game { Screen }
+import ./playing { finish, hold, lower_to, open_game, rope_end }
 
 with test_tabs
 
@@ -66,4 +67,56 @@ test "each button does what it says" {
   expect (tab.attribute(css(".climber"), "transform") else "").ends_with("scale(1)")
   hold_button(tab, "Kick", 500ms)
   expect (tab.attribute(css(".climber"), "transform") else "").contains("scale(1.4")
+}
+
+// Which screen is showing, and whether the sound is off.
+fn situation(tab: BrowserTab) -> (List<Int>, Text?) {
+  screens = [".title", ".tally", ".paused", ".report"].map(screen => tab.count(css(screen)))
+  (screens, tab.stored(:local, "muted"))
+}
+
+// Each of these starts on one of the four screens, at a button that leads to another.
+fn open_at(screen: Screen) -> BrowserTab {
+  tab = open_game()
+  tab.set_frame_rate(10)
+  match screen {
+    :climbing => tab.focus("Pause")
+    :paused => {
+      tab.click("Pause")
+      tab.focus("Carry on")
+    }
+    :survey => {
+      finish(tab)
+      tab.focus("All cliffs")
+    }
+    :title => {
+      tab.click("Pause")
+      tab.click("All cliffs")
+      tab.focus("Thrift Head")
+    }
+  }
+
+  tab
+}
+
+test "on every screen, holding a key down leads no further than pressing it" {
+  set_time_limit(120s)
+  tab = open_at(each(Screen.all))
+  key = each("escape", "enter", "p", "r", "m")
+  tab.key_down(key)
+  after_one_press = situation(tab)
+  for _ in 0..3 {
+    tab.key_repeat(key)
+    expect situation(tab) == after_one_press
+  }
+}
+
+test "a key that's held from the climb does nothing to a pause that comes meanwhile" {
+  tab = open_game()
+  key = each("space", "enter", "down", "c")
+  tab.key_down(key)
+  tab.click("Pause")
+  tab.key_repeat(key)
+  tab.key_up(key)
+  expect tab.is_visible("Carry on")
 }
