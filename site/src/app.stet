@@ -22,6 +22,7 @@ const commands = [
 var listener = shortcuts.Listener()
 
 fn key_down(event: KeyEvent) {
+  game.keep_key_to_its_screen(event)
   if game.screen != :climbing or event.ctrl or event.meta or event.alt { return }
   if input.move_for(event.code) is some(move) and not game.is_watching {
     event.prevent_default()
@@ -29,6 +30,7 @@ fn key_down(event: KeyEvent) {
     return
   }
 
+  if event.repeat { return }
   match @listener.press(event, commands) {
     some(:restart) => game.restart()
     some(:pause) => game.pause()

@@ -46,7 +46,12 @@ pub view Title() {
 }
 
 pub view Paused() {
-  <dialog.Dialog class="paused" aria-label="Paused" on.close={game.resume()}>
+  <dialog.Dialog
+    class="paused"
+    aria-label="Paused"
+    on.close={game.resume()}
+    on.keydown={game.keep_key_to_its_screen(event)}
+  >
     <h2>"Hanging about"</h2>
     <p>{game.descent.cliff.advice}</p>
     <div class="stack">

@@ -1,5 +1,5 @@
 import test_tabs { becomes_true, css, open_tab, wait }
-import ./playing { hold, lower_to, open_game, points_of, rope_end }
+import ./playing { finish, hold, lower_to, open_game, points_of, rope_end }
 
 with test_tabs
 
@@ -78,4 +78,15 @@ test "holding Escape a little too long leaves the game paused" {
   tab.key_repeat("escape")
   tab.key_up("escape")
   expect tab.is_visible("Carry on")
+}
+
+test "a new press of Escape closes the pause, and the survey" {
+  tab = open_game()
+  tab.press("escape")
+  expect tab.is_visible("Carry on")
+  tab.press("escape")
+  expect not tab.is_visible("Carry on")
+  finish(tab)
+  tab.press("escape")
+  expect tab.count(css(".title")) == 1
 }

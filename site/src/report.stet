@@ -12,7 +12,12 @@ pub view Report(descent: Descent) {
   live stars = survey.stars(descent)
   live story = survey.rope_story(descent.rope)
 
-  <dialog.AlertDialog class="report" aria-label="Survey" on.close={game.show_title()}>
+  <dialog.AlertDialog
+    class="report"
+    aria-label="Survey"
+    on.close={game.show_title()}
+    on.keydown={game.keep_key_to_its_screen(event)}
+  >
     <div class="pages">
       <figure>
         <div class="drawing">
