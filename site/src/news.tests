@@ -1,4 +1,4 @@
-import test_tabs { css, open_tab, wait }
+import test_tabs { BrowserTab, css, open_tab, wait }
 import ./coast { cliffs }
 import ./playing { hold, lower_to, open_game }
 import ./warden { Warden }
@@ -51,4 +51,27 @@ test "the sound is on at first, plays without a fault, and stays off once it's m
   tab.reload()
   tab.click("Thrift Head")
   expect tab.attribute("Mute", "aria-pressed") == "true"
+}
+
+// A screen reader says only what changes here.
+fn spoken(tab: BrowserTab) -> Text { tab.texts(css("main > .sr-only")).join(" ") }
+
+test "a screen reader hears of a nest that's counted again after a restart" with test_tabs {
+  tab = open_game()
+  for _ in 0..2 {
+    expect spoken(tab) == ""
+    lower_to(tab, 830)
+    wait(2s)
+    expect spoken(tab) == "Pink Ledge: 4 eggs."
+    tab.press("r")
+  }
+}
+
+test "a screen reader hears of both nests, when a landing starts two looks at once" with test_tabs {
+  tab = open_game("Iron Wall")
+  tab.press("space")
+  hold(tab, "down", 1500ms)
+  wait(2s)
+  expect tab.count(css(".tag")) == 2
+  expect spoken(tab) == "Left Gatepost: 3 eggs. Right Gatepost: 3 chicks."
 }
