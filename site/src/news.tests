@@ -75,3 +75,23 @@ test "a screen reader hears of both nests, when a landing starts two looks at on
   expect tab.count(css(".tag")) == 2
   expect spoken(tab) == "Left Gatepost: 3 eggs. Right Gatepost: 3 chicks."
 }
+
+test "on every cliff, a screen reader has just the counts of this descent" with test_tabs {
+  set_time_limit(120s)
+  cliff = cliffs[each(0..cliffs.size)]
+  tab = open_game(cliff.name)
+  tab.set_frame_rate(10)
+  for seconds in [12, 6] {
+    tab.click("Pause")
+    tab.click("Watch the warden")
+    for _ in 0..seconds {
+      wait(1s)
+      for nest in cliff.nests {
+        mark = css(".ledge.counted[transform='translate({nest.at.x} {nest.at.y})']")
+        expect spoken(tab).contains("{nest.name}: {nest.brood.words()}.") == (tab.count(mark) == 1)
+      }
+    }
+  }
+
+  expect spoken(tab) != ""
+}
