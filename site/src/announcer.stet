@@ -7,8 +7,10 @@ import ./news { News }
 live muted = storage.slot("muted", false)
 pub live is_muted = @muted.value
 
-// A count shows on the cliff itself, so this is only for screen readers.
-pub var latest_count = ""
+// A count shows on the cliff itself, so these are only for screen readers.
+pub var counts = List<Text>()
+
+pub fn forget_counts() { @counts.clear() }
 
 var audio: AudioContext? = none
 
@@ -27,7 +29,7 @@ pub fn toggle_sound() {
 pub fn announce(item: News) {
   match item {
     :counted(words) => {
-      @latest_count = words
+      @counts.push(words)
       note(:sine, 784.0, 784.0, 0.3)
       note(:sine, 1175.0, 1175.0, 0.6, delay: 0.11)
     }

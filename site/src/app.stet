@@ -88,7 +88,10 @@ view Climbing() {
     </div>
   </Hud>
   <toasts.ToastList/>
-  <p class="sr-only" role="status">{announcer.latest_count}</p>
+  // A screen reader says each line that's added to a log.
+  <div class="sr-only" role="log">
+    for i, words in announcer.counts key i { <p>{words}</p> }
+  </div>
   if game.is_watching {
     <p class="watching">
       "The warden has the rope."

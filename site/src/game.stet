@@ -47,6 +47,7 @@ fn begin(index: Int, screen: Screen, warden: Warden?) {
   @screen = screen
   @warden = warden
   input.release_all()
+  announcer.forget_counts()
   if screen == :climbing { announcer.warm_up() }
 }
 

@@ -28,7 +28,7 @@ test "the page says when the rope flushes a bird that's far above" with test_tab
   tab = open_game()
   lower_to(tab, 830)
   wait(2s)
-  expect tab.texts(css("p.sr-only[role=status]")) == ["Pink Ledge: 4 eggs."]
+  expect tab.texts(css(".sr-only[role=log] p")) == ["Pink Ledge: 4 eggs."]
   lower_to(tab, 1800)
   hold(tab, "right", 1500ms)
   expect tab.is_visible("Your rope flushed the bird at Pink Ledge.")
@@ -81,7 +81,7 @@ test "on every cliff, a screen reader has just the counts of this descent" with 
   cliff = cliffs[each(0..cliffs.size)]
   tab = open_game(cliff.name)
   tab.set_frame_rate(10)
-  for seconds in [12, 6] {
+  for seconds in [12, 9] {
     tab.click("Pause")
     tab.click("Watch the warden")
     for _ in 0..seconds {
