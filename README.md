@@ -10,6 +10,23 @@ the nests that you've already passed. Spurs and anchors are how you keep it off 
 
 It's written in Stet, whose pages are experimental. It has only been tried in Chromium.
 
+## Questions for the owner
+
+The brief doesn't settle these, so each is as it was built.
+
+1. **Should any steady 1.25 s count a nest?** A look is measured from where it began, so someone who's
+   slipping slowly can lose it near its end, though the last 1.25 s were steady. That happened about
+   once for every 90 counts in random play. The alternative is to judge the latest 1.25 s.
+2. **Should a clip take a tick of its own?** A tick can have both a clip and a step, and what the rope
+   crosses in both is left out of the swept area. In random play that was at most 12 cm of one strip,
+   and under half a square meter of a descent. A tick of its own would close that gap, and hold the
+   climber still for 1/120 s.
+3. **Should a descent or a survey be harder to lose?** R, which is next to E, and "Watch the warden"
+   both end a descent without asking. A closed survey can't be opened again, and on a phone its "Next
+   cliff" button appears just where Kick was. They could ask first, or wait a moment.
+4. **Should the letters follow the keyboard's layout?** W, A, S, D, C and E go by their places on a
+   QWERTY keyboard, so on Dvorak the key marked C doesn't clip, though the page says that it does.
+
 ## How to play
 
 | Keys | |
@@ -40,6 +57,10 @@ Where the brief was silent, these were decided:
   be counted. A flushed bird doesn't come back.
 - You can reach an anchor from 1.7 m, counting height off the face. A clip holds everything above it.
   Only the latest clip can be undone, and only once the rope is off any spur that it caught on since.
+- Hauling in takes you back up round any spur, and stops about a meter from the latest clip or the
+  stake. Paying out can leave you standing on top of a spur, until you run off it.
+- A key that's held acts only on the screen where it was pressed. R, P and M work only while you're
+  climbing or watching the warden, once for each press.
 
 ### Proved
 
@@ -59,9 +80,10 @@ descent, on any cliff and with any controls. They say nothing of the moments bet
   offered, unless it's clipped and the rope is held further down. That the rope then takes the clip is
   only tested. (`rope.stet`, `descent.stet`)
 - **A nest counts once, after a steady look from outside its alarm distance.** It counts exactly when
-  it has been looked at for 150 ticks in a row, never from the air, and the count never changes
-  afterward. The claims take the look's length, sway and range from the code, so tests pin those three
-  numbers. (`nest.stet`, `descent.stet`)
+  one look has lasted 150 ticks, and the count never changes afterward. A look starts over whenever
+  the climber leaves the rock or the white ring, or strays more than 60 cm from where it began. The
+  claims take the look's length, sway and range from the code, so tests pin those three numbers.
+  (`nest.stet`, `descent.stet`)
 - **A bird flushes when, and only when, the climber or some point of the rope is within its alarm
   distance,** and it never comes back. It's told the climber's own place, to the nearest centimeter,
   and height, rounded up. That height is never over 3.52 m. (`nest.stet`, `geometry.stet`,
@@ -78,13 +100,14 @@ descent, on any cliff and with any controls. They say nothing of the moments bet
 
 - That the rope catches on the right corners, stays taut and comes free again. In random walks, a step
   or a clip is refused only where it meets rock, and in random play neither is ever refused.
-- How the climber moves, which is worked out in floats.
+- How the climber moves, which is worked out in floats. The claims would let the climber be stuck, so
+  tests check that after random play there's a way back up and a way down to the boat.
 - That every cliff can be done for three stars, as the warden does with a player's controls, and that
   no two anchors are within reach at once.
 - The page: that it plays 120 ticks a second, what it shows and saves, and its keys and buttons. On
-  every cliff, each ring, spur and anchor is read back and compared with the rules. On two, so is each
-  stretch of the survey's swept area. The scenery isn't checked, and the sound is only tested not to
-  fail.
+  every cliff, each ring, spur and anchor is read back and compared with the rules, and so are the
+  counts that a screen reader is given. On two, so is each stretch of the survey's swept area. The
+  scenery isn't checked, and the sound is only tested not to fail.
 
 ## The code
 
