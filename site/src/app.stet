@@ -88,6 +88,7 @@ view Climbing() {
     </div>
   </Hud>
   <toasts.ToastList/>
+
   // A screen reader says each line that's added to a log.
   <div class="sr-only" role="log">
     for i, words in announcer.counts key i { <p>{words}</p> }

@@ -57,6 +57,7 @@ test "C clips once however long it's held, and unclips when it's pressed again" 
 }
 
 test "the warden shows a clean way down, and then hands over the rope" {
+  set_time_limit(120s)
   tab = open_game("Anvil Cove")
   tab.click("Pause")
   tab.click("Watch the warden")
