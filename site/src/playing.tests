@@ -1,5 +1,5 @@
 // Helpers for the tests that play the game in a page.
-import test_tabs { BrowserTab, becomes_true, css, open_tab, wait }
+import test_tabs { BrowserTab, becomes_true, css, open_blank_tab, open_tab, wait }
 
 // The corners of a path that's made of straight lines.
 pub fn points_of(tab: BrowserTab, selector: Str) -> List<(Int, Int)> {
@@ -26,6 +26,16 @@ pub fn open_game(cliff: Str = "Thrift Head") -> BrowserTab {
   tab.set_frame_rate(20)
   tab.store(:local, "muted", "true")
   tab.click(cliff)
+  tab
+}
+
+pub fn open_on_phone(width: Int, height: Int) -> BrowserTab {
+  tab = open_blank_tab()
+  tab.add_touch_screen()
+  tab.resize(width, height)
+  tab.visit("/")
+  tab.set_frame_rate(10)
+  tab.tap("Thrift Head")
   tab
 }
 

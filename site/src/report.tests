@@ -1,5 +1,7 @@
-import test_tabs { BrowserTab, becomes_true, css, wait }
-import ./playing { finish, hold, lower_to, open_game, points_of, rope_end, swept_strips }
+import test_tabs { BoundingBox, BrowserTab, becomes_true, css, wait }
+import ./playing {
+  finish, hold, lower_to, open_game, open_on_phone, points_of, rope_end, swept_strips,
+}
 
 with test_tabs
 
@@ -91,4 +93,32 @@ test "the key that took the climber to the boat doesn't scroll the survey, but a
   for _ in 0..8 { tab.key_repeat("down") }
   tab.key_up("down")
   expect becomes_true(2s, () => tab.bounding_box(css(".report h2")).y < -100.0)
+}
+
+fn shows_survey(tab: BrowserTab) -> Bool { tab.texts(css(".report h2")) == ["Thrift Head"] }
+
+// Taps the middle of a place in the window, whatever part of the survey is there now.
+fn tap_at(tab: BrowserTab, place: BoundingBox) {
+  survey = tab.bounding_box(css(".report"))
+  (x, y) = (place.x + place.width / 2.0, place.y + place.height / 2.0)
+  tab.finger_down(css(".report"), x - survey.x, y - survey.y)
+  tab.finger_up()
+}
+
+test "on a phone, a late tap where any control was leaves the survey showing" {
+  set_time_limit(120s)
+  (width, height) = each((390, 800), (844, 390))
+  tab = open_on_phone(width, height)
+  controls = tab.bounding_boxes(css(".control"))
+  expect controls.size == 5
+  finish(tab)
+  for control in controls {
+    wait(50ms)
+    tap_at(tab, control)
+    expect shows_survey(tab)
+  }
+
+  wait(2s)
+  tab.tap("Next cliff")
+  expect tab.texts(css(".tally h1")) == ["Anvil Cove"]
 }
