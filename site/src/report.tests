@@ -122,3 +122,76 @@ test "on a phone, a late tap where any control was leaves the survey showing" {
   tab.tap("Next cliff")
   expect tab.texts(css(".tally h1")) == ["Anvil Cove"]
 }
+
+// The ways to leave a survey. A key is pressed after some Tabs, which may bring it to a button.
+type Press = finger(button: Text) | mouse(button: Text) | key(name: Text, tabs: Int)
+
+fn every_press() -> List<Press> {
+  var presses: List<Press> = [:key("escape", 0)]
+  for i, button in ["All cliffs", "Watch the warden", "Go again", "Next cliff"] {
+    presses.extend([:finger(button), :mouse(button), :key("enter", i + 1), :key("space", i + 1)])
+  }
+
+  presses
+}
+
+fn begin_press(tab: BrowserTab, press: Press) {
+  match press {
+    :finger(button) => tab.finger_down(button, 10.0, 10.0)
+    :mouse(button) => {
+      tab.point_at(button, 10.0, 10.0)
+      tab.pointer_down()
+    }
+    :key(name, tabs) => {
+      tab.focus(css(".report h2"))
+      for _ in 0..tabs { tab.press("tab") }
+      tab.key_down(name)
+    }
+  }
+}
+
+fn end_press(tab: BrowserTab, press: Press) {
+  match press {
+    :finger(_) => tab.finger_up()
+    :mouse(_) => tab.pointer_up()
+    :key(name, _) => {
+      tab.key_repeat(name)
+      tab.key_up(name)
+    }
+  }
+}
+
+test "no press that begins in a survey's first second takes it away, and a later one does" {
+  set_time_limit(120s)
+  press = each(every_press())
+  tab = open_game()
+  tab.set_frame_rate(10)
+  finish(tab)
+  for (pause, length) in [(0ms, 0ms), (0ms, 0ms), (950ms, 2s)] {
+    wait(pause)
+    begin_press(tab, press)
+    wait(length)
+    end_press(tab, press)
+    expect shows_survey(tab)
+  }
+
+  begin_press(tab, press)
+  end_press(tab, press)
+  expect not shows_survey(tab)
+}
+
+test "the buttons of any survey look unready for just its first second" {
+  set_time_limit(120s)
+  tab = open_game()
+  if each(false, true) {
+    tab.click("Pause")
+    tab.click("Watch the warden")
+  }
+
+  finish(tab)
+  wait(950ms)
+  tab.press("escape")
+  expect shows_survey(tab) and tab.count(css(".report button:not([disabled])")) == 0
+  wait(50ms)
+  expect shows_survey(tab) and tab.count(css(".report button[disabled]")) == 0
+}
