@@ -59,6 +59,8 @@ Where the brief was silent, these were decided:
   Only the latest clip can be undone, and only once the rope is off any spur that it caught on since.
 - Hauling in takes you back up round any spur, and stops about a meter from the latest clip or the
   stake. Paying out can leave you standing on top of a spur, until you run off it.
+- Nothing that you press in a survey's first second takes it away, even if the press ends later. Its
+  buttons look unready until then. It can be read and scrolled at once, and a new best is saved at once.
 - A key that's held acts only on the screen where it was pressed. R, P and M work only while you're
   climbing or watching the warden, once for each press.
 

@@ -16,6 +16,8 @@ const tick_ms = 1000.0 / F64(ticks_per_second)
 // A slow or hidden tab gets few frames, so a longer gap than this slows the game down.
 const longest_frame_ms = 100.0
 
+const survey_guard_time = 1s
+
 pub type Screen = title | climbing | paused | survey
 
 pub var screen = Screen.title
@@ -33,6 +35,15 @@ pub live logbook = @saved.value
 // Whether the survey that's showing went into the logbook.
 pub var is_best = false
 
+// A survey comes while the player is still working the controls, so at first it can't be left.
+pub live is_survey_guarded = guard_survey.running
+
+action guard_survey() {
+  restart if running
+
+  await sleep(survey_guard_time)
+}
+
 live is_moving = match @screen {
   :title => not @prefers_stillness
   :climbing => true
@@ -41,7 +52,9 @@ live is_moving = match @screen {
 
 var prefers_stillness = Window.matches_media("(prefers-reduced-motion: reduce)")
 
+// This is the only way out of a survey.
 fn begin(index: Int, screen: Screen, warden: Warden?) {
+  if @is_survey_guarded { return }
   @cliff_index = index
   @descent = Descent(cliffs[index])
   @screen = screen
@@ -115,6 +128,7 @@ fn reach_the_boat() {
   }
 
   @screen = :survey
+  guard_survey()
   name = @descent.cliff.name
   attempt = Best { stars: survey.stars(@descent), ticks: u32(@descent.ticks) }
   @is_best = not @is_watching and @saved.change(book => book.enter(name, attempt))

@@ -34,6 +34,8 @@ pub fn release_all() {
 
 pub fn is_held(move: Move) -> Bool { @held.any((_, other) => other == move) }
 
+pub fn is_pointer_down() -> Bool { @held.any((source, _) => source.starts_with("pointer")) }
+
 fn is_on(move: Move) -> Bool { is_held(move) or @tapped.has(move) }
 
 fn axis(backward: Move, forward: Move) -> climber.Axis {

@@ -1,5 +1,5 @@
 import test_tabs { BrowserTab, becomes_true, css, wait }
-import ./playing { finish, hold, lower_to, open_game }
+import ./playing { finish, hold, lower_to, open_game, reach_boat }
 
 test "stars come first, and then time" {
   var book = Logbook {}
@@ -15,9 +15,7 @@ fn first_cliffs_stars(tab: BrowserTab) -> Text? {
   tab.attribute(css("li:first-child .stars"), "aria-label")
 }
 
-test "a clean survey by the keyboard is kept, and a worse one doesn't replace it" with test_tabs {
-  set_time_limit(120s)
-  tab = open_game()
+fn count_thrift_head(tab: BrowserTab) {
   lower_to(tab, 800)
   wait(1s)
   lower_to(tab, 1650)
@@ -27,6 +25,12 @@ test "a clean survey by the keyboard is kept, and a worse one doesn't replace it
   lower_to(tab, 2600)
   hold(tab, "right", 900ms)
   wait(3s)
+}
+
+test "a clean survey by the keyboard is kept, and a worse one doesn't replace it" with test_tabs {
+  set_time_limit(120s)
+  tab = open_game()
+  count_thrift_head(tab)
   finish(tab)
   expect tab.texts(css(".amount"))[..2] == ["3 of 3", "0"] and tab.is_visible("Your best yet")
   time = tab.texts(css(".amount"))[2]
@@ -38,11 +42,22 @@ test "a clean survey by the keyboard is kept, and a worse one doesn't replace it
   expect first_cliffs_stars(tab) == "3 of 3 stars" and tab.texts(css(".best")) == [time]
 }
 
+test "a new best is saved as soon as its survey shows" with test_tabs {
+  set_time_limit(120s)
+  tab = open_game()
+  count_thrift_head(tab)
+  reach_boat(tab)
+  time = tab.texts(css(".amount"))[2]
+  tab.reload()
+  expect first_cliffs_stars(tab) == "3 of 3 stars" and tab.texts(css(".best")) == [time]
+}
+
 test "the warden's survey isn't the player's" with test_tabs {
   tab = open_game()
   tab.click("Pause")
   tab.click("Watch the warden")
   expect becomes_true(30s, () => tab.is_visible("The warden's survey"))
+  wait(1s)
   tab.click("All cliffs")
   expect first_cliffs_stars(tab) == "0 of 3 stars"
 }

@@ -68,6 +68,7 @@ test "the warden shows a clean way down, and then hands over the rope" {
     == ["The rope caught on the Anvil, came off the Anvil, caught on the Tooth."]
   expect tab.attribute(css(".report .stars"), "aria-label") == "3 of 3 stars"
 
+  wait(1s)
   tab.click("My turn")
   wait(1s)
   expect rope_end(tab) == (1200, 200)

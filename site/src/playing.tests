@@ -47,10 +47,17 @@ pub fn lower_to(tab: BrowserTab, y: Int) {
   wait(500ms)
 }
 
-pub fn finish(tab: BrowserTab) {
+// This ends just as the survey appears.
+pub fn reach_boat(tab: BrowserTab) {
   tab.key_down("down")
   expect becomes_true(60s, () => tab.count(css(".report")) == 1)
   tab.key_up("down")
+}
+
+// This ends once the survey can be left.
+pub fn finish(tab: BrowserTab) {
+  reach_boat(tab)
+  wait(1s)
 }
 
 // The rectangles of the swept area as it's drawn, each as its left, top and right.

@@ -36,6 +36,9 @@ li { display: grid; grid-template-columns: auto auto 1fr; align-items: center; c
 
 footer { display: flex; flex-wrap: wrap; justify-content: end; gap: .5rem; margin: 0; padding: 1rem 1.75rem 1.25rem; background: var(--paper) }
 
+/* Some browsers report no press on a disabled button, and the survey has to hear an early one. */
+button:disabled { pointer-events: none }
+
 @media (width < 40rem), (height < 30rem) {
   .pages { display: flex; flex-direction: column; height: auto }
   .notes { padding: 1rem 1rem 0; overflow: visible }

@@ -5,6 +5,7 @@ import ./chart { Chart, Traces }
 import ./coast { cliffs }
 import ./descent { Descent }
 import ./game
+import ./input
 import ./nest { Watch }
 import ./survey { Stars }
 
@@ -12,11 +13,30 @@ pub view Report(descent: Descent) {
   live stars = survey.stars(descent)
   live story = survey.rope_story(descent.rope)
 
+  // A press that begins while the survey is guarded does nothing, however late it ends. So these
+  // are the keys that last went down too early, and whether the latest finger or mouse press did.
+  var early_keys = Set<Text>()
+  var is_pointer_early = input.is_pointer_down()
+
+  fn key_down(event: KeyEvent) {
+    if not event.repeat { _ = @early_keys.swap_remove(event.code) }
+    if game.is_survey_guarded { @early_keys.add(event.code) }
+    if event.key == "Escape" { drop_if_early(event) }
+    game.keep_key_to_its_screen(event)
+  }
+
+  // This is just for Escape and for keys on a button, so that an early key can still scroll.
+  fn drop_if_early(event: KeyEvent) {
+    is_early = if event.repeat { @early_keys.has(event.code) } else { game.is_survey_guarded }
+    if is_early { event.prevent_default() }
+  }
+
   <dialog.AlertDialog
     class="report"
     aria-label="Survey"
     on.close={game.show_title()}
-    on.keydown={game.keep_key_to_its_screen(event)}
+    on.keydown={key_down(event)}
+    on.pointerdown={@is_pointer_early = game.is_survey_guarded}
   >
     <div class="pages">
       <figure>
@@ -65,25 +85,54 @@ pub view Report(descent: Descent) {
           }
         </p>
       </div>
-      <Choices is_good={@stars >= 2 and not game.is_watching}/>
+      <Choices
+        is_good={@stars >= 2 and not game.is_watching}
+        is_pointer_early={@is_pointer_early}
+        on.keydown={drop_if_early(event)}
+      />
     </div>
   </dialog.AlertDialog>
 }
 
-view Choices(is_good: Bool) {
+view Choices(is_good: Bool, is_pointer_early: Bool, ...footer) {
   live next = game.cliff_index + 1
   live can_go_on = @next < cliffs.size
 
-  <footer>
-    <button class="ghost" on.click={game.show_title()}>"All cliffs"</button>
+  // A key or a screen reader makes a click that has no count.
+  fn is_meant(click: PointerEvent) -> Bool { click.click_count == 0 or not is_pointer_early }
+
+  <footer ...>
+    <button
+      class="ghost"
+      disabled={game.is_survey_guarded}
+      on.click={if is_meant(event) { game.show_title() }}
+    >
+      "All cliffs"
+    </button>
     if not game.is_watching {
-      <button class="ghost" on.click={game.watch_warden()}>"Watch the warden"</button>
+      <button
+        class="ghost"
+        disabled={game.is_survey_guarded}
+        on.click={if is_meant(event) { game.watch_warden() }}
+      >
+        "Watch the warden"
+      </button>
     }
-    <button class.primary={not (is_good and @can_go_on)} on.click={game.restart()}>
+    <button
+      class.primary={not (is_good and @can_go_on)}
+      disabled={game.is_survey_guarded}
+      on.click={if is_meant(event) { game.restart() }}
+    >
       if game.is_watching { "My turn" } else { "Go again" }
     </button>
     if @can_go_on {
-      <button class.primary={is_good} on.click={game.start(@next)}>"Next cliff"</button>
+      <button
+        class.primary={is_good}
+        disabled={game.is_survey_guarded}
+        on.click={if is_meant(event) { game.start(@next) }}
+      >
+        "Next cliff"
+      </button>
     }
   </footer>
 }

@@ -1,6 +1,6 @@
 import test_tabs { BoundingBox, BrowserTab, becomes_true, css, wait }
 import ./playing {
-  finish, hold, lower_to, open_game, open_on_phone, points_of, rope_end, swept_strips,
+  finish, hold, lower_to, open_game, open_on_phone, points_of, reach_boat, rope_end, swept_strips,
 }
 
 with test_tabs
@@ -97,12 +97,16 @@ test "the key that took the climber to the boat doesn't scroll the survey, but a
 
 fn shows_survey(tab: BrowserTab) -> Bool { tab.texts(css(".report h2")) == ["Thrift Head"] }
 
-// Taps the middle of a place in the window, whatever part of the survey is there now.
-fn tap_at(tab: BrowserTab, place: BoundingBox) {
-  survey = tab.bounding_box(css(".report"))
-  (x, y) = (place.x + place.width / 2.0, place.y + place.height / 2.0)
-  tab.finger_down(css(".report"), x - survey.x, y - survey.y)
-  tab.finger_up()
+// The middle of a place in the window, measured from the survey's corner.
+fn middle_of(tab: BrowserTab, place: BoundingBox) -> (F64, F64) {
+  corner = tab.bounding_box(css(".report"))
+  (place.x + place.width / 2.0 - corner.x, place.y + place.height / 2.0 - corner.y)
+}
+
+// Puts a finger on a place, whatever part of the survey is there now.
+fn touch(tab: BrowserTab, place: BoundingBox) {
+  (x, y) = middle_of(tab, place)
+  tab.finger_down(css(".report"), x, y)
 }
 
 test "on a phone, a late tap where any control was leaves the survey showing" {
@@ -111,10 +115,11 @@ test "on a phone, a late tap where any control was leaves the survey showing" {
   tab = open_on_phone(width, height)
   controls = tab.bounding_boxes(css(".control"))
   expect controls.size == 5
-  finish(tab)
+  reach_boat(tab)
   for control in controls {
     wait(50ms)
-    tap_at(tab, control)
+    touch(tab, control)
+    tab.finger_up()
     expect shows_survey(tab)
   }
 
@@ -137,9 +142,10 @@ fn every_press() -> List<Press> {
 
 fn begin_press(tab: BrowserTab, press: Press) {
   match press {
-    :finger(button) => tab.finger_down(button, 10.0, 10.0)
+    :finger(button) => touch(tab, tab.bounding_box(button))
     :mouse(button) => {
-      tab.point_at(button, 10.0, 10.0)
+      (x, y) = middle_of(tab, tab.bounding_box(button))
+      tab.point_at(css(".report"), x, y)
       tab.pointer_down()
     }
     :key(name, tabs) => {
@@ -161,12 +167,21 @@ fn end_press(tab: BrowserTab, press: Press) {
   }
 }
 
-test "no press that begins in a survey's first second takes it away, and a later one does" {
-  set_time_limit(120s)
-  press = each(every_press())
+// A small window and a way down in bounds make this quicker.
+fn open_survey() -> BrowserTab {
   tab = open_game()
+  tab.resize(390, 400)
   tab.set_frame_rate(10)
-  finish(tab)
+  tab.key_down("space")
+  reach_boat(tab)
+  tab.key_up("space")
+  tab
+}
+
+test "no press that begins in a survey's first second takes it away, and a later one does" {
+  set_time_limit(5m)
+  press = each(every_press())
+  tab = open_survey()
   for (pause, length) in [(0ms, 0ms), (0ms, 0ms), (950ms, 2s)] {
     wait(pause)
     begin_press(tab, press)
@@ -188,10 +203,55 @@ test "the buttons of any survey look unready for just its first second" {
     tab.click("Watch the warden")
   }
 
-  finish(tab)
+  reach_boat(tab)
   wait(950ms)
   tab.press("escape")
   expect shows_survey(tab) and tab.count(css(".report button:not([disabled])")) == 0
   wait(50ms)
   expect shows_survey(tab) and tab.count(css(".report button[disabled]")) == 0
+}
+
+test "the finger that paid out to the boat presses nothing when it's lifted" {
+  set_time_limit(120s)
+  tab = open_on_phone(390, 800)
+  tab.finger_down("Pay out", 20.0, 20.0)
+  expect becomes_true(20s, () => shows_survey(tab))
+  wait(2s)
+  tab.finger_up()
+  expect shows_survey(tab)
+}
+
+test "an early press stays harmless while other keys come, and doesn't hold those up" {
+  set_time_limit(120s)
+  press = each(
+    Press.mouse("Go again"),
+    Press.key("escape", 0),
+    Press.key("enter", 0),
+    Press.key("space", 0),
+  )
+  tab = open_survey()
+  begin_press(tab, press)
+  wait(2s)
+  tab.press("shift")
+  tab.focus("All cliffs")
+  end_press(tab, press)
+  expect shows_survey(tab)
+  tab.press("enter")
+  expect tab.count(css(".title")) == 1
+}
+
+test "a survey can be scrolled at once, by a key, a wheel or a finger" {
+  set_time_limit(120s)
+  tab = open_on_phone(844, 390)
+  reach_boat(tab)
+  match each("key", "wheel", "finger") {
+    "key" => tab.press("pagedown")
+    "wheel" => tab.scroll_by(css(".report h2"), 0.0, 250.0)
+    else => {
+      tab.finger_down(css(".report"), 400.0, 280.0)
+      tab.finger_move(css(".report"), 400.0, 30.0)
+    }
+  }
+
+  expect becomes_true(900ms, () => tab.bounding_box(css(".report h2")).y < 0.0)
 }
