@@ -95,3 +95,21 @@ test "on every cliff, a screen reader has just the counts of this descent" with 
 
   expect spoken(tab) != ""
 }
+
+const pink_ledge_flush = "Your rope flushed the bird at Pink Ledge."
+
+fn flush_pink_ledge(tab: BrowserTab) {
+  hold(tab, "down", 6s)
+  hold(tab, "right", 1500ms)
+  expect tab.texts(css(".toast span")) == [pink_ledge_flush]
+}
+
+test "R takes a flush's message away, and flushing the bird again brings it back" with test_tabs {
+  tab = open_game()
+  flush_pink_ledge(tab)
+  tab.press("r")
+  expect not tab.is_visible(pink_ledge_flush)
+  flush_pink_ledge(tab)
+  wait(3s)
+  expect not tab.is_visible(pink_ledge_flush)
+}
