@@ -1,6 +1,6 @@
 import test_tabs { BrowserTab, css, open_tab, wait }
 import ./coast { cliffs }
-import ./playing { hold, lower_to, open_game }
+import ./playing { finish, hold, lower_to, open_game }
 import ./warden { Warden }
 
 test "each thing that happens is news once" {
@@ -112,4 +112,42 @@ test "R takes a flush's message away, and flushing the bird again brings it back
   flush_pink_ledge(tab)
   wait(3s)
   expect not tab.is_visible(pink_ledge_flush)
+}
+
+// All that the page shows once some buttons have ended a descent of Thrift Head, near or at the
+// boat.
+fn screen_after(buttons: [Text], is_finished: Bool, has_news: Bool) -> Text {
+  tab = open_game()
+  lower_to(tab, 830)
+  if has_news { wait(2s) }
+  lower_to(tab, 3300)
+  if has_news {
+    hold(tab, "right", 2s)
+    expect tab.is_visible(pink_ledge_flush) and spoken(tab) != ""
+  }
+
+  if is_finished { finish(tab) }
+  for button in buttons { tab.click(button) }
+  screen = tab.screen()
+  tab.close()
+  screen
+}
+
+test "however a descent begins, the page is the same whatever the last one's news" with test_tabs {
+  set_time_limit(120s)
+  ways: List<(Bool, List<Text>)> = [
+    (false, ["Start again"]),
+    (false, ["Pause", "Start from the top"]),
+    (false, ["Pause", "Watch the warden"]),
+    (false, ["Pause", "Watch the warden", "My turn"]),
+    (false, ["Pause", "All cliffs"]),
+    (false, ["Pause", "All cliffs", "Anvil Cove"]),
+    (true, ["Go again"]),
+    (true, ["Next cliff"]),
+    (true, ["Watch the warden"]),
+    (true, ["All cliffs", "Anvil Cove"]),
+  ]
+
+  (is_finished, buttons) = each(ways)
+  expect screen_after(buttons, is_finished, true) == screen_after(buttons, is_finished, false)
 }
