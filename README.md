@@ -61,6 +61,8 @@ Where the brief was silent, these were decided:
   stake. Paying out can leave you standing on top of a spur, until you run off it.
 - Nothing that you press in a survey's first second takes it away, even if the press ends later. Its
   buttons look unready until then. It can be read and scrolled at once, and a new best is saved at once.
+- Every message on the screen is about the descent that's on the screen. However a descent begins, it
+  shows none from an earlier one.
 - A key that's held acts only on the screen where it was pressed. R, P and M work only while you're
   climbing or watching the warden, once for each press.
 

@@ -29,3 +29,6 @@ main {
 
 /* The bottom of the window is where the thumbs are. */
 .toasts { --toasts-inset: 6.25rem auto auto .75rem }
+
+/* A toast's × does all that its other button would. */
+.toast > button:not(.toast-dismiss), .toast > kbd { display: none }

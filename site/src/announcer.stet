@@ -10,7 +10,17 @@ pub live is_muted = @muted.value
 // A count shows on the cliff itself, so these are only for screen readers.
 pub var counts = List<Text>()
 
-pub fn forget_counts() { @counts.clear() }
+// Only a toast with a button goes when its action is stopped. style.css hides that button.
+action warn(words: Text) {
+  overlap if running
+
+  _ = await toasts.show_with_button(words, "OK", kind: :warning, duration: 3s)
+}
+
+pub fn forget_news() {
+  @counts.clear()
+  warn.stop()
+}
 
 var audio: AudioContext? = none
 
@@ -35,7 +45,7 @@ pub fn announce(item: News) {
     }
     :flushed(words) => {
       // The nest is often far above, and off the screen.
-      toasts.show(words, kind: :warning, duration: 3s)
+      warn(words)
 
       // A chough calls "chee-ow", which falls in pitch.
       for i in 0..3 {

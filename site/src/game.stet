@@ -60,7 +60,7 @@ fn begin(index: Int, screen: Screen, warden: Warden?) {
   @screen = screen
   @warden = warden
   input.release_all()
-  announcer.forget_counts()
+  announcer.forget_news()
   if screen == :climbing { announcer.warm_up() }
 }
 
