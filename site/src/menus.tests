@@ -92,3 +92,22 @@ test "a new press of Escape closes the pause, and the survey" {
   tab.press("escape")
   expect tab.count(css(".title")) == 1
 }
+
+test "P carries on from a pause, and R starts from the top" {
+  tab = open_game()
+  hold(tab, "down", 2s)
+  tab.press("p")
+  end = rope_end(tab)
+  wait(5s)
+  tab.press("p")
+  expect not tab.is_visible("Carry on")
+  expect rope_end(tab) == end and tab.texts(css(".time dd")) == ["2.0 s"]
+
+  tab.key_down("p")
+  for _ in 0..3 { tab.key_repeat("p") }
+  expect tab.is_visible("Carry on")
+  tab.key_up("p")
+  tab.press("r")
+  expect not tab.is_visible("Carry on")
+  expect rope_end(tab) == (1500, 200) and tab.texts(css(".time dd")) == ["0.0 s"]
+}

@@ -255,3 +255,17 @@ test "a survey can be scrolled at once, by a key, a wheel or a finger" {
 
   expect becomes_true(900ms, () => tab.bounding_box(css(".report h2")).y < 0.0)
 }
+
+test "R goes again from a survey, but not in its first second" {
+  set_time_limit(120s)
+  tab = open_survey()
+  wait(500ms)
+  tab.press("escape")
+  tab.press("r")
+  begin_press(tab, :finger("Go again"))
+  wait(2s)
+  tab.finger_up()
+  expect shows_survey(tab)
+  tab.press("r")
+  expect tab.texts(css(".tally h1")) == ["Thrift Head"] and tab.texts(css(".time dd")) == ["0.0 s"]
+}
