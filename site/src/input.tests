@@ -120,3 +120,56 @@ test "a key that's held from the climb does nothing to a pause that comes meanwh
   tab.key_up(key)
   expect tab.is_visible("Carry on")
 }
+
+// What the page shows after a key or a button is pressed partway down a cliff, or at its boat.
+fn screen_after(screen: Screen, is_watching: Bool, press: fn(BrowserTab)) -> Text {
+  tab = open_game()
+  tab.set_frame_rate(10)
+  if is_watching {
+    tab.click("Pause")
+    tab.click("Watch the warden")
+  }
+
+  hold(tab, "down", 1s)
+  if screen == :paused { tab.click("Pause") }
+  if screen == :survey { finish(tab) }
+  press(tab)
+  shown = tab.screen()
+  tab.close()
+  shown
+}
+
+test "on each screen, P and R do just what their buttons do" {
+  set_time_limit(120s)
+  (screen, is_watching, key, button) = each(
+    (Screen.climbing, false, "p", "Pause"),
+    (Screen.climbing, false, "r", "Start again"),
+    (Screen.climbing, true, "r", "My turn"),
+    (Screen.paused, false, "p", "Carry on"),
+    (Screen.paused, true, "p", "Carry on"),
+    (Screen.paused, false, "r", "Start from the top"),
+    (Screen.paused, true, "r", "Start from the top"),
+    (Screen.survey, false, "r", "Go again"),
+    (Screen.survey, true, "r", "My turn"),
+  )
+
+  expect screen_after(screen, is_watching, tab => tab.press(key))
+    == screen_after(screen, is_watching, tab => tab.click(button))
+}
+
+test "a key that has no button on a screen does nothing there" {
+  set_time_limit(120s)
+  (screen, key) = each(
+    (Screen.title, "r"),
+    (Screen.title, "p"),
+    (Screen.paused, "m"),
+    (Screen.paused, "alt+r"),
+    (Screen.survey, "p"),
+    (Screen.survey, "m"),
+  )
+
+  tab = open_at(screen)
+  before = situation(tab)
+  tab.press(key)
+  expect situation(tab) == before
+}

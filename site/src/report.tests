@@ -132,7 +132,7 @@ test "on a phone, a late tap where any control was leaves the survey showing" {
 type Press = finger(button: Text) | mouse(button: Text) | key(name: Text, tabs: Int)
 
 fn every_press() -> List<Press> {
-  var presses: List<Press> = [:key("escape", 0)]
+  var presses: List<Press> = [:key("escape", 0), :key("r", 0)]
   for i, button in ["All cliffs", "Watch the warden", "Go again", "Next cliff"] {
     presses.extend([:finger(button), :mouse(button), :key("enter", i + 1), :key("space", i + 1)])
   }
