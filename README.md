@@ -35,7 +35,7 @@ The brief doesn't settle these, so each is as it was built.
 | ↓ ↑ or S W | Pay out rope, or haul it in. |
 | Space | Kick away from the face. In the air you swing freely, and rope runs out twice as fast. |
 | C or E | Clip the anchor that's within reach, or unclip it. |
-| R, P or Escape, M | Start again, pause, mute. |
+| R, P or Escape, M | Start again, pause or carry on, mute. |
 
 There are buttons for fingers too. Stop inside a nest's white ring to count it, and keep yourself
 and your rope out of the red one. Reaching the boat ends the descent. The survey then lists the
@@ -63,8 +63,10 @@ Where the brief was silent, these were decided:
   buttons look unready until then. It can be read and scrolled at once, and a new best is saved at once.
 - Every message on the screen is about the descent that's on the screen. However a descent begins, it
   shows none from an earlier one.
-- A key that's held acts only on the screen where it was pressed. R, P and M work only while you're
-  climbing or watching the warden, once for each press.
+- A key that's held acts only on the screen where it was pressed. Holding one never does more to the
+  screens than pressing it once.
+- R, P and M work while you're climbing or watching the warden. While you're paused, P is "Carry on"
+  and R is "Start from the top". On a survey, R is "Go again" or "My turn". Each acts once a press.
 
 ### Proved
 

@@ -78,16 +78,6 @@ pub fn resume() {
   if @screen == :paused { @screen = :climbing }
 }
 
-// The screen that was showing when a key last went down.
-var keyed_screen = Screen.title
-
-// A held key repeats, and would go on to press, close or scroll whatever screen came next. A
-// keydown never leaves a dialog, so each dialog has to call this too.
-pub fn keep_key_to_its_screen(event: KeyEvent) {
-  if not event.repeat { @keyed_screen = @screen }
-  if @keyed_screen != @screen { event.prevent_default() }
-}
-
 task run {
   run while @is_moving
 

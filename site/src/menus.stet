@@ -3,6 +3,7 @@ import widgets/dialog
 import ./coast { cliffs }
 import ./figures { Chough }
 import ./game
+import ./keys
 import ./report { StarRow }
 import ./survey
 
@@ -50,7 +51,7 @@ pub view Paused() {
     class="paused"
     aria-label="Paused"
     on.close={game.resume()}
-    on.keydown={game.keep_key_to_its_screen(event)}
+    on.keydown={keys.key_down(event)}
   >
     <h2>"Hanging about"</h2>
     <p>{game.descent.cliff.advice}</p>

@@ -6,6 +6,7 @@ import ./coast { cliffs }
 import ./descent { Descent }
 import ./game
 import ./input
+import ./keys
 import ./nest { Watch }
 import ./survey { Stars }
 
@@ -22,7 +23,7 @@ pub view Report(descent: Descent) {
     if not event.repeat { _ = @early_keys.swap_remove(event.code) }
     if game.is_survey_guarded { @early_keys.add(event.code) }
     if event.key == "Escape" { drop_if_early(event) }
-    game.keep_key_to_its_screen(event)
+    keys.key_down(event)
   }
 
   // This is just for Escape and for keys on a button, so that an early key can still scroll.
