@@ -9,8 +9,10 @@ var held = Map<Text, Move>()
 // A tap can be over before the next tick, so it's kept until a tick has used it.
 var tapped = Set<Move>()
 
+pub fn move_for(event: KeyEvent) -> Move? { move_at(event.code) }
+
 // Keys go by where they are, so that W, A, S and D are together on any keyboard.
-pub table move_for(code: Str) -> Move? {
+table move_at(code: Str) -> Move? {
   "ArrowLeft" or "KeyA"  => :left
   "ArrowRight" or "KeyD" => :right
   "ArrowUp" or "KeyW"    => :haul

@@ -37,7 +37,7 @@ fn keep_to_its_screen(event: KeyEvent) {
 pub fn key_down(event: KeyEvent) {
   keep_to_its_screen(event)
   if event.ctrl or event.meta or event.alt { return }
-  if game.screen == :climbing and not game.is_watching and input.move_for(event.code) is some(move) {
+  if game.screen == :climbing and not game.is_watching and input.move_for(event) is some(move) {
     event.prevent_default()
     if not event.repeat { input.press(event.code, move) }
     return
