@@ -63,6 +63,9 @@ Where the brief was silent, these were decided:
   buttons look unready until then. It can be read and scrolled at once, and a new best is saved at once.
 - Every message on the screen is about the descent that's on the screen. However a descent begins, it
   shows none from an earlier one.
+- W, A, S, D, E and C go by their places on a QWERTY keyboard, and the key that types C also clips, on
+  any layout. Where a letter and a place clash, the place wins. So on a layout that has its C where
+  QWERTY has W, A, S or D, that key moves the climber and doesn't clip.
 - A key that's held acts only on the screen where it was pressed. Holding one never does more to the
   screens than pressing it once.
 - R, P and M work while you're climbing or watching the warden. While you're paused, P is "Carry on"

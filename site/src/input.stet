@@ -9,7 +9,11 @@ var held = Map<Text, Move>()
 // A tap can be over before the next tick, so it's kept until a tick has used it.
 var tapped = Set<Move>()
 
-pub fn move_for(event: KeyEvent) -> Move? { move_at(event.code) }
+// The page says that C clips, so the key that types it does, unless its place has another move.
+pub fn move_for(event: KeyEvent) -> Move? {
+  by_place = move_at(event.code)
+  if by_place is none and event.key is "c" | "C" { :clip } else { by_place }
+}
 
 // Keys go by where they are, so that W, A, S and D are together on any keyboard.
 table move_at(code: Str) -> Move? {
