@@ -111,3 +111,12 @@ test "P carries on from a pause, and R starts from the top" {
   expect not tab.is_visible("Carry on")
   expect rope_end(tab) == (1500, 200) and tab.texts(css(".time dd")) == ["0.0 s"]
 }
+
+test "a screen reader gets a cliff's depth, nests, stars and best time" {
+  tab = open_tab("/")
+  tab.store(:local, "logbook", `{"bests": {"Thrift Head": {"stars": 3, "ticks": 2400}}}`)
+  expect tab.texts(css(".best")) == ["20.0 s"]
+  expect tab.name_of(css("li:nth-child(1) .cliff"))
+    == "Thrift Head, 34 m, 3 nests, 3 of 3 stars, best time 20.0 s"
+  expect tab.name_of(css("li:nth-child(2) .cliff")) == "Anvil Cove, 45 m, 4 nests, 0 of 3 stars"
+}
