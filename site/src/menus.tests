@@ -1,4 +1,6 @@
+import json
 import test_tabs { becomes_true, css, open_tab, wait }
+import ./logbook { Best, Logbook }
 import ./playing { finish, hold, lower_to, open_game, points_of, rope_end }
 
 with test_tabs
@@ -119,4 +121,25 @@ test "a screen reader gets a cliff's depth, nests, stars and best time" {
   expect tab.name_of(css("li:nth-child(1) .cliff"))
     == "Thrift Head, 34 m, 3 nests, 3 of 3 stars, best time 20.0 s"
   expect tab.name_of(css("li:nth-child(2) .cliff")) == "Anvil Cove, 45 m, 4 nests, 0 of 3 stars"
+}
+
+test "with any logbook, a screen reader gets all that each cliff's button shows" (
+  bests: List<Best?>,
+) {
+  var book = Logbook {}
+  for i, cliff in cliffs {
+    if i < bests.size and bests[i] is some(best) { _ = book.enter(cliff.name, best) }
+  }
+
+  tab = open_tab("/")
+  tab.store(:local, "logbook", json.encode(book))
+  expect tab.count(css(".best")) == book.bests.size
+  for i, cliff in cliffs {
+    button = "li:nth-child({i + 1}) .cliff"
+    var shown: List<Text> = [cliff.name]
+    shown.append(tab.texts(css("{button} .name small")))
+    shown.push(tab.name_of(css("{button} .stars")))
+    for time in tab.texts(css("{button} .best")) { shown.push("best time {time}") }
+    expect tab.name_of(css(button)) == shown.join(", ")
+  }
 }
