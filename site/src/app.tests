@@ -1,5 +1,5 @@
 import test_tabs { css, open_blank_tab, wait }
-import ./playing { hold, lower_to, open_game, points_of, rope_end }
+import ./playing { cliff_button, hold, lower_to, open_game, points_of, rope_end }
 
 with test_tabs
 
@@ -58,7 +58,7 @@ test "on a phone, a finger works the rope, and the climber stays in view" {
   tab.resize(360, 700)
   tab.visit("/")
   tab.set_frame_rate(10)
-  tab.tap("The Minster")
+  tab.tap(cliff_button("The Minster"))
   tab.finger_down("Pay out", 20.0, 20.0)
   wait(12s)
   tab.finger_up()

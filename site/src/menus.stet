@@ -1,11 +1,25 @@
 // The title, and the menu that shows while the game is paused.
 import widgets/dialog
+import ./cliff { Cliff }
 import ./coast { cliffs }
 import ./figures { Chough }
 import ./game
 import ./keys
+import ./logbook { Logbook }
 import ./report { StarRow }
 import ./survey
+
+fn size_of(cliff: Cliff) -> Text { "{cliff.depth / 100} m, {cliff.nests.size} nests" }
+
+// A screen reader says a button's label in place of all that's in it.
+fn label_of(cliff: Cliff, book: Logbook) -> Text {
+  var label = "{cliff.name}, {size_of(cliff)}, {book.stars(cliff.name)} of 3 stars"
+  if book.bests.get(cliff.name) is some(best) {
+    label.add(", best time {survey.clock(best.ticks)}")
+  }
+
+  label
+}
 
 pub view Title() {
   live suggested = cliffs.find_where(cliff => game.logbook.stars(cliff.name) < 2) else 0
@@ -23,14 +37,14 @@ pub view Title() {
         <li>
           <button
             class="plain cliff"
-            aria-label={cliff.name}
+            aria-label={label_of(cliff, game.logbook)}
             autofocus={i == @suggested}
             on.click={game.start(i)}
           >
             <span class="swatch cliff-{i}">{i + 1}</span>
             <span class="name">
               {cliff.name}
-              <small>"{cliff.depth / 100} m, {cliff.nests.size} nests"</small>
+              <small>{size_of(cliff)}</small>
             </span>
             <span class="record">
               <StarRow stars={game.logbook.stars(cliff.name)}/>

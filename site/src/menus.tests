@@ -1,7 +1,7 @@
 import json
 import test_tabs { becomes_true, css, open_tab, wait }
 import ./logbook { Best, Logbook }
-import ./playing { finish, hold, lower_to, open_game, points_of, rope_end }
+import ./playing { cliff_button, finish, hold, lower_to, open_game, points_of, rope_end }
 
 with test_tabs
 
@@ -15,7 +15,7 @@ test "behind the title, the warden goes down one cliff after another, whatever k
   expect tab.count(css(".ledge")) == 4 and tab.count(css(".report")) == 0
 
   tab.store(:local, "muted", "true")
-  tab.click("Iron Wall")
+  tab.click(cliff_button("Iron Wall"))
   wait(1s)
   expect points_of(tab, ".rope") == [(1500, 0), (1500, 200)] and tab.count(css(".ledge")) == 5
 }

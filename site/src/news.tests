@@ -1,6 +1,6 @@
 import test_tabs { BrowserTab, css, open_tab, wait }
 import ./coast { cliffs }
-import ./playing { finish, hold, lower_to, open_game }
+import ./playing { cliff_button, finish, hold, lower_to, open_game }
 import ./warden { Warden }
 
 test "each thing that happens is news once" {
@@ -39,7 +39,7 @@ test "the sound is on at first, plays without a fault, and stays off once it's m
   set_time_limit(120s)
   tab = open_tab("/")
   tab.set_frame_rate(10)
-  tab.click("Thrift Head")
+  tab.click(cliff_button("Thrift Head"))
   expect tab.attribute("Mute", "aria-pressed") == "false"
   tab.press("space")
   hold(tab, "down", 1500ms)
@@ -49,7 +49,7 @@ test "the sound is on at first, plays without a fault, and stays off once it's m
 
   tab.press("m")
   tab.reload()
-  tab.click("Thrift Head")
+  tab.click(cliff_button("Thrift Head"))
   expect tab.attribute("Mute", "aria-pressed") == "true"
 }
 
@@ -141,11 +141,11 @@ test "however a descent begins, the page is the same whatever the last one's new
     (false, ["Pause", "Watch the warden"]),
     (false, ["Pause", "Watch the warden", "My turn"]),
     (false, ["Pause", "All cliffs"]),
-    (false, ["Pause", "All cliffs", "Anvil Cove"]),
+    (false, ["Pause", "All cliffs", cliff_button("Anvil Cove")]),
     (true, ["Go again"]),
     (true, ["Next cliff"]),
     (true, ["Watch the warden"]),
-    (true, ["All cliffs", "Anvil Cove"]),
+    (true, ["All cliffs", cliff_button("Anvil Cove")]),
   ]
 
   (is_finished, buttons) = each(ways)

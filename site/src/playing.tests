@@ -20,12 +20,14 @@ pub fn hold(tab: BrowserTab, key: Str, time: Duration) {
   tab.key_up(key)
 }
 
+pub fn cliff_button(name: Str) -> Text { css(".title button", showing: name) }
+
 // The sound is off, since it would move a test from the simulated browser to a slower, real one.
 pub fn open_game(cliff: Str = "Thrift Head") -> BrowserTab {
   tab = open_tab("/")
   tab.set_frame_rate(20)
   tab.store(:local, "muted", "true")
-  tab.click(cliff)
+  tab.click(cliff_button(cliff))
   tab
 }
 
@@ -35,7 +37,7 @@ pub fn open_on_phone(width: Int, height: Int) -> BrowserTab {
   tab.resize(width, height)
   tab.visit("/")
   tab.set_frame_rate(10)
-  tab.tap("Thrift Head")
+  tab.tap(cliff_button("Thrift Head"))
   tab
 }
 
