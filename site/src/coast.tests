@@ -120,12 +120,13 @@ fn astray(cliff: Cliff, seed: Int) -> Descent {
 }
 
 // The claims would let the climber be stuck anywhere.
-test "from anywhere, hauling in leads back to the latest clip, or else to the stake" {
+test "from anywhere, hauling in ends about a meter from the latest clip, or else from the stake" {
   set_time_limit(120s)
   var descent = astray(cliffs[each(1..cliffs.size)], each(0..30))
   fixing = descent.rope.bends.last_where(bend => bend.hold is not :spur(..)) else panic("no stake")
   for _ in 0..40 * ticks_per_second { descent.advance(Controls { feed: -1 }) }
   expect descent.rope.pivot() == fixing and is_within(descent.rope.end, 0, fixing.at, 111)
+  expect not is_within(descent.rope.end, 0, fixing.at, 79)
 }
 
 // Running is for getting off the top of a spur.

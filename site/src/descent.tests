@@ -106,6 +106,17 @@ test "hauling in takes the climber back up past a spur that the rope is caught o
   expect descent.rope.pivot().hold == :stake and descent.rope.end.y <= 110
 }
 
+test "hauling in stops about a meter from the latest clip" {
+  var descent = Descent(cliffs[2])
+  anchor = descent.cliff.anchors[0]
+  lower_to(edit descent, anchor.y)
+  descent.advance(Controls { clip: true })
+  lower_to(edit descent, 2100)
+  play(edit descent, Controls { feed: -1 }, 5)
+  expect 80.0 <= (descent.climber.at - Vector.of(anchor)).length() <= 110.0
+  expect descent.rope.pivot().hold == :anchor(0) and descent.climber.velocity.length() < 1.0
+}
+
 // Bounds straight down over a nest until its bird flushes. This gives the culprit, and the climber
 // on the tick before and on that tick.
 fn bound_over(alarm: Alarm) -> (nest.Culprit?, Climber, Climber) {
