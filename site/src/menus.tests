@@ -84,6 +84,14 @@ test "holding Escape a little too long leaves the game paused" {
   expect tab.is_visible("Carry on")
 }
 
+test "a touch on Shift doesn't let a held Escape close the pause" {
+  tab = open_game()
+  tab.key_down("escape")
+  tab.press("shift")
+  tab.key_repeat("escape")
+  expect tab.is_visible("Carry on")
+}
+
 test "a new press of Escape closes the pause, and the survey" {
   tab = open_game()
   tab.press("escape")
