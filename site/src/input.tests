@@ -1,6 +1,6 @@
 import test_tabs { BrowserTab, css, wait }
 import ./game { Screen }
-import ./playing { finish, hold, lower_to, open_game, rope_end }
+import ./playing { cliff_button, finish, hold, lower_to, open_game, rope_end }
 
 with test_tabs
 
@@ -92,7 +92,7 @@ fn open_at(screen: Screen) -> BrowserTab {
     :title => {
       tab.click("Pause")
       tab.click("All cliffs")
-      tab.focus("Thrift Head")
+      tab.focus(cliff_button("Thrift Head"))
     }
   }
 
