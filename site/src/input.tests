@@ -105,7 +105,8 @@ test "on every screen, holding a key down leads no further than pressing it" {
   key = each("escape", "enter", "p", "r", "m")
   tab.key_down(key)
   after_one_press = situation(tab)
-  for _ in 0..3 {
+  for repeats in 0..6 {
+    if repeats >= 3 { tab.press("shift") }
     tab.key_repeat(key)
     expect situation(tab) == after_one_press
   }
