@@ -24,13 +24,16 @@ fn commands_on(screen: Screen) -> List<Command<Shortcut>> {
 
 var listener = shortcuts.Listener()
 
-// The screen that was showing when a key last went down.
+// The screen that was showing when a key last went down, and the keys that have gone down on it.
 var keyed_screen = Screen.title
+var keys_of_screen = Set<Text>()
 
 // A held key repeats, and would go on to press, close or scroll whatever screen came next.
 fn keep_to_its_screen(event: KeyEvent) {
-  if not event.repeat { @keyed_screen = game.screen }
-  if @keyed_screen != game.screen { event.prevent_default() }
+  if @keyed_screen != game.screen { @keys_of_screen = Set() }
+  @keyed_screen = game.screen
+  if not event.repeat { @keys_of_screen.add(event.code) }
+  if not @keys_of_screen.has(event.code) { event.prevent_default() }
 }
 
 // A keydown never leaves a dialog, so each dialog has to call this too.
