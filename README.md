@@ -5,27 +5,10 @@ which are red-billed crows. When you swing, so does all the rope above you, and 
 the nests that you've already passed. Spurs and anchors are how you keep it off them.
 
     stet run --watch    # serves it at http://127.0.0.1:8080
-    stet test
+    stet test --scripts
     stet prove
 
 It's written in Stet, whose pages are experimental. It has only been tried in Chromium.
-
-## Questions for the owner
-
-The brief doesn't settle these, so each is as it was built.
-
-1. **Should any steady 1.25 s count a nest?** A look is measured from where it began, so someone who's
-   slipping slowly can lose it near its end, though the last 1.25 s were steady. That happened about
-   once for every 90 counts in random play. The alternative is to judge the latest 1.25 s.
-2. **Should a clip take a tick of its own?** A tick can have both a clip and a step, and what the rope
-   crosses in both is left out of the swept area. In random play that was at most 12 cm of one strip,
-   and under half a square meter of a descent. A tick of its own would close that gap, and hold the
-   climber still for 1/120 s.
-3. **Should a descent or a survey be harder to lose?** R, which is next to E, and "Watch the warden"
-   both end a descent without asking. A closed survey can't be opened again, and on a phone its "Next
-   cliff" button appears just where Kick was. They could ask first, or wait a moment.
-4. **Should the letters follow the keyboard's layout?** W, A, S, D, C and E go by their places on a
-   QWERTY keyboard, so on Dvorak the key marked C doesn't clip, though the page says that it does.
 
 ## How to play
 
@@ -49,16 +32,21 @@ and watch the warden.
 
 Where the brief was silent, these were decided:
 
-- A steady look lasts 1.25 s, with your feet on the rock, within 60 cm of where it began. You can see
-  into a nest from up to 2.4 m beyond its alarm distance.
+- A steady look lasts 1.25 s, with your feet on the rock, within 60 cm of where it began. It's measured
+  from there, so a slow slip can start it over near its end. You can see into a nest from up to 2.4 m
+  beyond its alarm distance.
 - Distances count height off the face, so a kick can carry you and the low end of the rope over a
   nest. The climber is measured at the harness. A spur is too tall to kick over.
 - Counting and flushing are separate. A counted bird can still flush, and a deserted nest can still
   be counted. A flushed bird doesn't come back.
 - You can reach an anchor from 1.7 m, counting height off the face. A clip holds everything above it.
   Only the latest clip can be undone, and only once the rope is off any spur that it caught on since.
+- A clip takes no tick of its own, so one tick can have both a clip and a step. What the rope crosses
+  both ways within one tick isn't recorded.
 - Hauling in takes you back up round any spur, and stops about a meter from the latest clip or the
   stake. Paying out can leave you standing on top of a spur, until you run off it.
+- R and "Watch the warden" end a descent without asking, since a quick retry matters in a race against
+  par.
 - Nothing that you press in a survey's first second takes it away, even if the press ends later. Its
   buttons look unready until then. It can be read and scrolled at once, and a new best is saved at once.
 - Every message on the screen is about the descent that's on the screen. However a descent begins, it
@@ -110,13 +98,18 @@ descent, on any cliff and with any controls. They say nothing of the moments bet
 - That the rope catches on the right corners, stays taut and comes free again. In random walks, a step
   or a clip is refused only where it meets rock, and in random play neither is ever refused.
 - How the climber moves, which is worked out in floats. The claims would let the climber be stuck, so
-  tests check that after random play there's a way back up and a way down to the boat.
+  tests check that after random play there's a way back up and a way down to the boat, and that
+  hauling in stops about a meter short.
 - That every cliff can be done for three stars, as the warden does with a player's controls, and that
   no two anchors are within reach at once.
 - The page: that it plays 120 ticks a second, what it shows and saves, and its keys and buttons. On
   every cliff, each ring, spur and anchor is read back and compared with the rules, and so are the
   counts that a screen reader is given. On two, so is each stretch of the survey's swept area. The
   scenery isn't checked, and the sound is only tested not to fail.
+- That a survey outlasts each kind of press in its first second, that each way of beginning a descent
+  leaves no message behind, and that a held key does no more to the screens than one press.
+- That a screen reader gets all that a cliff's button shows, which is read from the markup. Other
+  keyboard layouts are tested with made-up key events, and for Dvorak by `test/dvorak.mjs`.
 
 ## The code
 
@@ -127,7 +120,7 @@ It's all in `site/src`.
 | Rules | `geometry`, `spur`, `wrapping`, `rope`, `nest`, `climber`, `outline`, `sweep`, `descent`, `survey`, `logbook`, `news` |
 | Lemmas | `spur_lemmas`, `outline_lemmas` |
 | Cliffs | `cliff`, `coast`, `warden` |
-| State | `game`, `input`, `announcer` |
+| State | `game`, `keys`, `input`, `announcer` |
 | Views | `app`, `menus`, `hud`, `report`, `chart`, `scene`, `ledge`, `figures`, `scenery`, `rockface` |
 
 The page uses Stet's look, icons, dialogs, toasts and shortcuts. It leaves out these parts:
