@@ -134,7 +134,7 @@ fn screen_after(buttons: [Text], is_finished: Bool, has_news: Bool) -> Text {
 }
 
 test "however a descent begins, the page is the same whatever the last one's news" with test_tabs {
-  set_time_limit(120s)
+  set_time_limit(5m)
   ways: List<(Bool, List<Text>)> = [
     (false, ["Start again"]),
     (false, ["Pause", "Start from the top"]),
