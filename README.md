@@ -28,6 +28,41 @@ There are five cliffs. A full count earns one star, a full count with no bird fl
 doing that within par earns three. Your best surveys are kept in the browser. If you're stuck, pause
 and watch the warden.
 
+## The uncharted coast
+
+Beyond the five there are three thousand more, each made from its number when you choose it.
+
+| Numbers | Grade | Depth | Nests | Spurs | Anchors | The warden's rope |
+|-|-|-|-|-|-|-|
+| 1000–1999 | Easy | 30–40 m | 3–4 | 0–2 | 0 | |
+| 2000–2999 | Stiff | 40–50 m | 4–5 | 1–3 | 0–3 | catches on a spur or is clipped |
+| 3000–3999 | Severe | 50–60 m | 6–7 | 2–5 | 1–4 | does both |
+
+On the title you can take today's cliff, a grade's lowest number that you haven't starred, a number
+that you type, or one that you've starred. To share one, send its address, which ends like
+`?cliff=2417`, or press "Copy link" on its survey.
+
+These must always hold:
+
+- Every uncharted cliff can be done for three stars, and the warden shows how.
+- A number always means the same cliff, however and whenever you reach it.
+- A survey of one cliff never changes another's best.
+
+And these are its other rules:
+
+- No two cliffs share a layout. Red rings, spurs and anchors lie wholly on the face and apart, and no
+  two anchors are within reach at once. At least one nest can't be seen from straight below the stake.
+- On Stiff and Severe, a rope running straight from the stake to the warden would flush a bird.
+- The warden keeps body and rope at least 40 cm beyond every alarm distance. Par is one and a half
+  times the warden's time, rounded up to a whole second.
+- Today's cliff is 2000 on 1 January 2027, and one more each day by your device's calendar, round and
+  round the Stiff grade. "Next cliff" goes round its grade too.
+- A cliff is starred once it has one star. Bests are kept by number, and two cliffs may share a name.
+- A number is written in digits alone, with any spaces round it. So "+2417" and "2417.0" are refused.
+- The address follows the game without adding to the browser's history, so Back leaves the game. A bad
+  number is taken off the address at once, and its refusal stays until you start a cliff.
+- Every anchor, on any cliff, shows its letter on the rock, as on the map.
+
 ## The rules
 
 Where the brief was silent, these were decided:
