@@ -58,7 +58,15 @@ test "every ring, spur and anchor is drawn where the rules have it, on the cliff
   }
 
   expect tab.count(css(".anchor")) == cliff.anchors.size
-  for anchor in cliff.anchors { expect tab.count(css(placed(".anchor", anchor))) == 1 }
+  for i, anchor in cliff.anchors {
+    expect tab.texts(css(placed(".anchor", anchor))) == [["A", "B", "C"][i]]
+  }
+}
+
+test "Iron Wall's anchors show A, B and C on the rock, as they do on its map" {
+  tab = open_game("Iron Wall")
+  expect tab.texts(css(".anchor text")) == ["A", "B", "C"]
+  expect tab.texts(css(".pin text")) == ["A", "B", "C"]
 }
 
 // Between them, these two have every alarm distance, and kicks, clips and catches.

@@ -8,6 +8,7 @@ import ./nest { Watch }
 import ./paths
 import ./rockface { water_below }
 import ./scenery { Distance, Flock, Rock }
+import ./survey
 import ./vector { Vector }
 
 // The picture shows the climber at the same height, until the sea is this far below.
@@ -31,7 +32,7 @@ pub view Scene(descent: Descent) {
         }
         <RopeLine path={descent.rope.path()} out={descent.out()}/>
         for i, anchor in descent.cliff.anchors key i {
-          <Anchor at={anchor} is_clipped={descent.rope.is_clipped_to(i)}/>
+          <Anchor at={anchor} letter={survey.anchor_letter(i)} is_clipped={descent.rope.is_clipped_to(i)}/>
         }
         <Abseiler descent={descent}/>
         if descent.offer() is some(:clip(anchor)) {
@@ -60,12 +61,13 @@ view RopeLine(path: List<Point>, out: Int) {
   <circle class="pivot" cx={@pivot.x} cy={@pivot.y} r="19"/>
 }
 
-view Anchor(at: Point, is_clipped: Bool) {
+view Anchor(at: Point, letter: Str, is_clipped: Bool) {
   <g class="anchor" class.clipped={is_clipped} transform={paths.move_to(at)}>
     <circle class="halo" r="85"/>
     <circle class="ring-edge" r="36"/>
     <circle class="ring" r="36"/>
     <circle class="bolt" cy="-40" r="17"/>
+    <text class="letter" x="130" y="42">{letter}</text>
   </g>
 }
 
