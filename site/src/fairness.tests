@@ -1,7 +1,10 @@
-// The rules for an uncharted cliff, written out again in floats, with nothing of the code that makes
-// one.
+// The rules for an uncharted cliff, written out again in floats, with nothing of the code that
+// makes one.
 import ./cliff { Cliff }
+import ./climber { Controls }
+import ./descent { Descent }
 import ./geometry { Point, side }
+import ./warden { Warden }
 
 pub fn distance(a: Point, b: Point) -> F64 { F64((a.x - b.x).pow(2) + (a.y - b.y).pow(2)).sqrt() }
 
@@ -19,10 +22,12 @@ pub fn expect_fits_row(cliff: Cliff, thousand: Int) {
 fn circles(cliff: Cliff) -> List<(Point, F64)> {
   cliff.nests.map(nest => (nest.at, F64(nest.alarm)))
     + cliff.anchors.map(anchor => (anchor, 170.0))
-    + cliff.spurs.map(spur => (
-      spur.center,
-      spur.corners.map(corner => distance(corner, spur.center)).max() else panic("no corners"),
-    ))
+    + cliff.spurs.map(
+      spur => (
+        spur.center,
+        spur.corners.map(corner => distance(corner, spur.center)).max() else panic("no corners"),
+      )
+    )
 }
 
 pub fn nests_out_of_line(cliff: Cliff) -> Int {
@@ -49,4 +54,58 @@ pub fn expect_well_laid_out(cliff: Cliff) {
   }
 
   expect nests_out_of_line(cliff) > 0
+}
+
+// How near a straight rope comes to a place on the face, when its end is `out` from the face.
+fn nearest(from: Point, to: Point, out: F64, place: Point) -> F64 {
+  (x, y) = (F64(to.x - from.x), F64(to.y - from.y))
+  (across, down) = (F64(place.x - from.x), F64(place.y - from.y))
+  share = ((across * x + down * y) / max(x * x + y * y + out * out, 1.0)).clamp(0.0, 1.0)
+  ((x * share - across).powi(2) + (y * share - down).powi(2) + (out * share).powi(2)).sqrt()
+}
+
+// What was seen of the warden's descent. The margins are the least that there was beyond an alarm
+// distance, for the real rope and for one that ran straight from the stake.
+pub data Watched {
+  descent: Descent,
+  margin: F64 = 1e9,
+  straight_margin: F64 = 1e9,
+  side_of_first_spur: Text? = none,
+  clipped: List<Text> = [],
+}
+
+pub fn watch_warden(cliff: Cliff) -> Watched {
+  var seen = Watched { descent: Descent(cliff) }, warden = Warden()
+  while not seen.descent.is_over() {
+    controls = warden.decide(seen.descent)
+
+    // The game's clock would wait for the first move.
+    expect seen.descent.ticks > 0 or controls != Controls {}
+    expect seen.descent.ticks < 120 * 120
+    seen.descent.advance(controls)
+    (path, out) = (seen.descent.rope.path(), seen.descent.climber.out)
+    for nest in cliff.nests {
+      for i in 1..path.size {
+        gap = nearest(path[i - 1], path[i], if i == path.size - 1 { out } else { 0.0 }, nest.at)
+        seen.margin = min(seen.margin, gap - F64(nest.alarm))
+      }
+
+      gap = nearest(cliff.stake, seen.descent.rope.end, out, nest.at)
+      seen.straight_margin = min(seen.straight_margin, gap - F64(nest.alarm))
+    }
+
+    for bend in seen.descent.rope.bends {
+      if bend.hold is :anchor(i) and not seen.clipped.has("ABCD"[i..=i]) {
+        seen.clipped.push("ABCD"[i..=i])
+      }
+
+      if bend.hold is :spur(i, _) and seen.side_of_first_spur is none {
+        center = cliff.spurs[i].center
+        level = seen.descent.trail.first_where(point => point.y >= center.y) else panic("above it")
+        seen.side_of_first_spur = if level.x < center.x { "left" } else { "right" }
+      }
+    }
+  }
+
+  seen
 }

@@ -32,7 +32,11 @@ pub view Scene(descent: Descent) {
         }
         <RopeLine path={descent.rope.path()} out={descent.out()}/>
         for i, anchor in descent.cliff.anchors key i {
-          <Anchor at={anchor} letter={survey.anchor_letter(i)} is_clipped={descent.rope.is_clipped_to(i)}/>
+          <Anchor
+            at={anchor}
+            letter={survey.anchor_letter(i)}
+            is_clipped={descent.rope.is_clipped_to(i)}
+          />
         }
         <Abseiler descent={descent}/>
         if descent.offer() is some(:clip(anchor)) {

@@ -47,8 +47,7 @@ pub fn steer(climber: Climber, hold: Point, target: Vector) -> Controls {
   pivot = Vector.of(hold)
   rope = climber.at - pivot
   across = rope.direction().turned()
-  sideways =
-    ((target - pivot).direction() * rope.length() - climber.velocity * 0.25).dot(across)
+  sideways = ((target - pivot).direction() * rope.length() - climber.velocity * 0.25).dot(across)
   outward = (target - pivot).length() - rope.length()
   Controls { run: toward(sideways, 12.0), feed: toward(outward, 25.0) }
 }
