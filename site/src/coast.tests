@@ -1,6 +1,7 @@
 import random
 import ./climber { Controls }
 import ./descent { Descent, reach }
+import ./explorer { cliff_numbered }
 import ./geometry { is_within, side }
 import ./helpers { is_taut, wardens_descent }
 import ./nest { ticks_per_second }
@@ -41,9 +42,14 @@ test "no two anchors are within reach at once" {
   }
 }
 
+// One of the five by its place in the list, or an uncharted cliff by its number.
+fn cliff_known_as(id: Int) -> Cliff {
+  if id < cliffs.size { cliffs[id] } else { cliff_numbered(id) }
+}
+
 // The rope's own checks would stop the climber dead if the wrapping or the physics slipped.
 test "in wild play, the rope never refuses a step, and the climber stays on the cliff" {
-  cliff = cliffs[each(0..cliffs.size)]
+  cliff = cliff_known_as(each(0, 1, 2, 3, 4, 1004, 2417, 3000, 3999))
   var rng = random.new(each(0..6)), descent = Descent(cliff), controls = Controls {}
   for _ in 0..90 * ticks_per_second {
     if descent.is_over() { break }
@@ -65,7 +71,7 @@ test "in wild play, the rope never refuses a step, and the climber stays on the 
 // Wild play from the top seldom meets an anchor, so this starts where the warden clips one. The
 // claims would let the rope refuse every clip.
 test "in wild play round an anchor, whatever is offered works, and the rope stays taut" {
-  cliff = cliffs[each(2..cliffs.size)]
+  cliff = cliff_known_as(each(2, 3, 4, 2000, 3000, 3999))
   var rng = random.new(each(0..6)), descent = Descent(cliff), warden = Warden()
   var clips_to_go = 1 + rng.below(cliff.route.count(leg => leg == :clip))
   while clips_to_go > 0 {
@@ -122,7 +128,7 @@ fn astray(cliff: Cliff, seed: Int) -> Descent {
 // The claims would let the climber be stuck anywhere.
 test "from anywhere, hauling in ends about a meter from the latest clip, or else from the stake" {
   set_time_limit(120s)
-  var descent = astray(cliffs[each(1..cliffs.size)], each(0..30))
+  var descent = astray(cliff_known_as(each(1, 2, 3, 4, 1004, 2417, 3999)), each(0..30))
   fixing = descent.rope.bends.last_where(bend => bend.hold is not :spur(..)) else panic("no stake")
   for _ in 0..40 * ticks_per_second { descent.advance(Controls { feed: -1 }) }
   expect descent.rope.pivot() == fixing and is_within(descent.rope.end, 0, fixing.at, 111)
@@ -132,7 +138,7 @@ test "from anywhere, hauling in ends about a meter from the latest clip, or else
 // Running is for getting off the top of a spur.
 test "from anywhere, paying out and running from side to side leads to the boat" {
   set_time_limit(120s)
-  var descent = astray(cliffs[each(1..cliffs.size)], each(0..30))
+  var descent = astray(cliff_known_as(each(1, 2, 3, 4, 1004, 2417, 3999)), each(0..30))
   for turn in 0..20 {
     controls = Controls { feed: 1, run: if turn % 2 == 0 { 1 } else { -1 } }
     for _ in 0..2 * ticks_per_second { descent.advance(controls) }
