@@ -3,9 +3,10 @@
 import test_tabs { BrowserTab, becomes_true, css }
 import ./cliff { Cliff }
 import ./coast { cliffs }
+import ./explorer { cliff_numbered }
 import ./geometry { Point }
 import ./helpers { wardens_descent }
-import ./playing { open_game, points_of, swept_strips }
+import ./playing { open_game, open_title, points_of, swept_strips, type_number }
 
 with test_tabs
 
@@ -33,13 +34,23 @@ fn expect_map(tab: BrowserTab, map: Str, cliff: Cliff) {
 
   expect tab.count(css("{map} .pin")) == cliff.anchors.size
   for i, anchor in cliff.anchors {
-    expect tab.texts(css(placed("{map} .pin", anchor))) == [["A", "B", "C"][i]]
+    expect tab.texts(css(placed("{map} .pin", anchor))) == [["A", "B", "C", "D"][i]]
   }
 }
 
 test "every ring, spur and anchor is drawn where the rules have it, on the cliff and the overview" {
   cliff = cliffs[each(0..cliffs.size)]
-  tab = open_game(cliff.name)
+  expect_drawn(open_game(cliff.name), cliff)
+}
+
+test "so they are on an uncharted cliff" {
+  number = each(1000, 2417, 3000, 3012)
+  tab = open_title()
+  type_number(tab, "{number}")
+  expect_drawn(tab, cliff_numbered(number))
+}
+
+fn expect_drawn(tab: BrowserTab, cliff: Cliff) {
   expect_map(tab, ".overview", cliff)
 
   expect tab.attribute(css("svg[aria-label='The cliff']"), "viewBox") == "0 0 3000 {cliff.depth}"
@@ -59,7 +70,7 @@ test "every ring, spur and anchor is drawn where the rules have it, on the cliff
 
   expect tab.count(css(".anchor")) == cliff.anchors.size
   for i, anchor in cliff.anchors {
-    expect tab.texts(css(placed(".anchor", anchor))) == [["A", "B", "C"][i]]
+    expect tab.texts(css(placed(".anchor", anchor))) == [["A", "B", "C", "D"][i]]
   }
 }
 

@@ -8,7 +8,9 @@ import ./input
 import ./logbook { Best, Logbook }
 import ./nest { ticks_per_second }
 import ./news
+import ./place { Place }
 import ./survey
+import ./uncharted
 import ./warden { Warden }
 
 const tick_ms = 1000.0 / F64(ticks_per_second)
@@ -21,7 +23,7 @@ const survey_guard_time = 1s
 pub type Screen = title | climbing | paused | survey
 
 pub var screen = Screen.title
-pub var cliff_index = 0
+pub var place = Place.charted(0)
 pub var descent = Descent(cliffs[0])
 
 // While there's a warden, the warden has the rope. That's always so behind the title.
@@ -34,6 +36,9 @@ pub live logbook = @saved.value
 
 // Whether the survey that's showing went into the logbook.
 pub var is_best = false
+
+// How many bad numbers have been asked for since a cliff was last started.
+pub var refusals = 0
 
 // A survey comes while the player is still working the controls, so at first it can't be left.
 pub live is_survey_guarded = guard_survey.running
@@ -53,21 +58,30 @@ live is_moving = match @screen {
 var prefers_stillness = Window.matches_media("(prefers-reduced-motion: reduce)")
 
 // This is the only way out of a survey.
-fn begin(index: Int, screen: Screen, warden: Warden?) {
+fn begin(place: Place, screen: Screen, warden: Warden?) {
   if @is_survey_guarded { return }
-  @cliff_index = index
-  @descent = Descent(cliffs[index])
+
+  // An uncharted cliff takes a moment to make, and a retry shouldn't wait for that.
+  @descent = Descent(if place == @place { @descent.cliff } else { place.cliff() })
+  @place = place
   @screen = screen
   @warden = warden
   input.release_all()
   announcer.forget_news()
-  if screen == :climbing { announcer.warm_up() }
+  if screen == :climbing {
+    @refusals = 0
+    announcer.warm_up()
+  }
 }
 
-pub fn start(index: Int) { begin(index, :climbing, none) }
-pub fn restart() { start(@cliff_index) }
-pub fn watch_warden() { begin(@cliff_index, :climbing, Warden()) }
-pub fn show_title() { begin(@cliff_index, :title, Warden()) }
+pub fn start(place: Place) { begin(place, :climbing, none) }
+pub fn restart() { start(@place) }
+pub fn watch_warden() { begin(@place, :climbing, Warden()) }
+pub fn show_title() { begin(@place, :title, Warden()) }
+
+pub fn start_numbered(text: Str) {
+  if uncharted.parse(text) is some(number) { start(:uncharted(number)) } else { @refusals += 1 }
+}
 
 pub fn pause() {
   if @screen == :climbing { @screen = :paused }
@@ -113,15 +127,16 @@ fn tick() {
 
 fn reach_the_boat() {
   if @screen == :title {
-    begin((@cliff_index + 1) % cliffs.size, :title, Warden())
+    next = if @place is :charted(index) { (index + 1) % cliffs.size } else { 0 }
+    begin(:charted(next), :title, Warden())
     return
   }
 
   @screen = :survey
   guard_survey()
-  name = @descent.cliff.name
+  surveyed = @place
   attempt = Best { stars: survey.stars(@descent), ticks: u32(@descent.ticks) }
-  @is_best = not @is_watching and @saved.change(book => book.enter(name, attempt))
+  @is_best = not @is_watching and @saved.change(book => book.enter_on(surveyed, attempt))
 }
 
 // A key that's let go in another window is never reported, so leaving pauses the game.

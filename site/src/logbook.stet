@@ -1,5 +1,6 @@
 // The player's best survey of each cliff.
 import json { Json }
+import ./place { Place }
 import ./survey { Stars }
 
 pub data Best { stars: Stars, ticks: u32 }
@@ -9,6 +10,18 @@ pub data Logbook { bests: Map<Text, Best> = Map() }
 pub Logbook is Json
 
 pub fn Logbook.stars(self, cliff: Str) -> Stars { @bests.get(cliff)?.stars else 0 }
+
+pub fn Logbook.best_on(self, place: Place) -> Best? { @bests.get(place.key()) }
+
+pub fn Logbook.enter_on(edit self, place: Place, attempt: Best) -> Bool {
+  claim if result { @best_on(place) == attempt } else { identical(self, old self) }
+  claim @stars(place.key()) == max(old @stars(place.key()), attempt.stars)
+
+  // A survey of one cliff never changes another's best, or gives it one.
+  claim every other: Place { other == place or @best_on(other) == old @best_on(other) }
+
+  @enter(place.key(), attempt)
+}
 
 // More stars beat fewer, and time settles a tie. A survey without a star isn't worth keeping. This
 // returns whether it's a new best.

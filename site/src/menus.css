@@ -26,6 +26,13 @@ li { margin: 0 }
 .record { line-height: 1.1; text-align: right }
 small { display: block; font-weight: 400; color: #655f50 }
 
+.coast { display: grid; grid-template-columns: minmax(0, 1fr); gap: .5rem; margin-top: .8rem; padding-top: .7rem; border-top: 1px solid #d9cfb6 }
+.coast h2 { margin: 0; font-size: 1.3rem }
+form { display: flex; flex-flow: row nowrap; align-items: center; gap: .35rem; margin: 0 }
+label { margin: 0 .25rem 0 0; white-space: nowrap }
+input { flex: 1; width: 0; margin: 0; background: #fffdf7 }
+.refusal { margin: 0; scroll-margin: 1rem; color: #b3260f; font-size: .875rem; font-weight: 700 }
+
 .paused { width: min(22rem, 100vw - 1.5rem); background: var(--paper); color: var(--ink) }
 h2 { font: 700 1.6rem var(--font-heading) }
 .paused .stack { --gap: .5rem; align-items: stretch }

@@ -8,6 +8,7 @@ import ./keys
 import ./logbook { Logbook }
 import ./report { StarRow }
 import ./survey
+import ./uncharted
 
 fn size_of(cliff: Cliff) -> Text { "{cliff.depth / 100} m, {cliff.nests.size} nests" }
 
@@ -39,7 +40,7 @@ pub view Title() {
             class="plain cliff"
             aria-label={label_of(cliff, game.logbook)}
             autofocus={i == @suggested}
-            on.click={game.start(i)}
+            on.click={game.start(:charted(i))}
           >
             <span class="swatch cliff-{i}">{i + 1}</span>
             <span class="name">
@@ -57,7 +58,44 @@ pub view Title() {
       }
     </ol>
     <p class="aside">"Pick a cliff to begin. And it's pronounced " <i>"chuff"</i> "."</p>
+    <UnchartedCoast/>
   </section>
+}
+
+view UnchartedCoast() {
+  <section class="coast" aria-labelledby="coast-heading">
+    <h2 id="coast-heading">"Uncharted coast"</h2>
+    <NumberForm/>
+  </section>
+}
+
+view NumberForm() {
+  var typed = ""
+  live is_refused = game.refusals > 0
+
+  <form on.submit={game.start_numbered(@typed)}>
+    <label for="cliff-number">"Cliff number"</label>
+    <input
+      id="cliff-number"
+      inputmode="numeric"
+      enterkeyhint="go"
+      autocomplete="off"
+      aria-invalid={@is_refused}
+      aria-describedby={if @is_refused { "refusal" }}
+      value={edit @typed}
+    />
+    <button>"Start"</button>
+  </form>
+
+  // With a new key, a screen reader says it again.
+  if @is_refused { <Refusal key={game.refusals}/> }
+}
+
+// On a small screen, this would be below the part of the title that shows.
+view Refusal() {
+  task show { Window.scroll_into_view("refusal") }
+
+  <p id="refusal" class="refusal" role="alert">{uncharted.refusal}</p>
 }
 
 pub view Paused() {

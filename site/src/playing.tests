@@ -23,12 +23,36 @@ pub fn hold(tab: BrowserTab, key: Str, time: Duration) {
 pub fn cliff_button(name: Str) -> Text { css(".title button", showing: name) }
 
 // The sound is off, since it would move a test from the simulated browser to a slower, real one.
-pub fn open_game(cliff: Str = "Thrift Head") -> BrowserTab {
+pub fn open_title() -> BrowserTab {
   tab = open_tab("/")
   tab.set_frame_rate(20)
   tab.store(:local, "muted", "true")
+  tab
+}
+
+pub fn open_game(cliff: Str = "Thrift Head") -> BrowserTab {
+  tab = open_title()
   tab.click(cliff_button(cliff))
   tab
+}
+
+pub fn type_number(tab: BrowserTab, text: Str) {
+  tab.type("Cliff number", text)
+  tab.click("Start")
+}
+
+// This ends once the warden's survey can be left.
+pub fn watch_to_the_boat(tab: BrowserTab) {
+  tab.set_frame_rate(10)
+  tab.click("Pause")
+  tab.click("Watch the warden")
+  expect becomes_true(60s, () => tab.count(css(".report")) == 1)
+  wait(1s)
+}
+
+// The number that's shown with the name of the cliff being climbed.
+pub fn number_shown(tab: BrowserTab) -> Int? {
+  (try (try tab.texts(css(".tally h1")).first()).cut_text(", No. ").1).to_int()
 }
 
 pub fn open_on_phone(width: Int, height: Int) -> BrowserTab {

@@ -2,7 +2,6 @@
 import icons { Icon }
 import widgets/dialog
 import ./chart { Chart, Traces }
-import ./coast { cliffs }
 import ./descent { Descent }
 import ./game
 import ./input
@@ -96,8 +95,7 @@ pub view Report(descent: Descent) {
 }
 
 view Choices(is_good: Bool, is_pointer_early: Bool, ...footer) {
-  live next = game.cliff_index + 1
-  live can_go_on = @next < cliffs.size
+  live next = game.place.next()
 
   // A key or a screen reader makes a click that has no count.
   fn is_meant(click: PointerEvent) -> Bool { click.click_count == 0 or not is_pointer_early }
@@ -120,17 +118,17 @@ view Choices(is_good: Bool, is_pointer_early: Bool, ...footer) {
       </button>
     }
     <button
-      class.primary={not (is_good and @can_go_on)}
+      class.primary={not (is_good and @next is not none)}
       disabled={game.is_survey_guarded}
       on.click={if is_meant(event) { game.restart() }}
     >
       if game.is_watching { "My turn" } else { "Go again" }
     </button>
-    if @can_go_on {
+    if @next is some(next) {
       <button
         class.primary={is_good}
         disabled={game.is_survey_guarded}
-        on.click={if is_meant(event) { game.start(@next) }}
+        on.click={if is_meant(event) { game.start(next) }}
       >
         "Next cliff"
       </button>
