@@ -1,5 +1,6 @@
 // The state of the game, and the loop that runs it.
 import storage
+import time
 import ./announcer
 import ./climber { Controls }
 import ./coast { cliffs }
@@ -10,7 +11,7 @@ import ./nest { ticks_per_second }
 import ./news
 import ./place { Place }
 import ./survey
-import ./uncharted
+import ./uncharted { Grade }
 import ./warden { Warden }
 
 const tick_ms = 1000.0 / F64(ticks_per_second)
@@ -78,6 +79,13 @@ pub fn start(place: Place) { begin(place, :climbing, none) }
 pub fn restart() { start(@place) }
 pub fn watch_warden() { begin(@place, :climbing, Warden()) }
 pub fn show_title() { begin(@place, :title, Warden()) }
+
+pub fn start_todays() {
+  today = time.date(Clock.now() + 1m * Window.utc_offset_minutes())
+  start(:uncharted(uncharted.of_the_day(today)))
+}
+
+pub fn start_graded(grade: Grade) { start(:uncharted(@logbook.next_to_try(grade))) }
 
 pub fn start_numbered(text: Str) {
   if uncharted.parse(text) is some(number) { start(:uncharted(number)) } else { @refusals += 1 }

@@ -2,6 +2,7 @@
 import json { Json }
 import ./place { Place }
 import ./survey { Stars }
+import ./uncharted { Grade, Number, cliffs_per_grade }
 
 pub data Best { stars: Stars, ticks: u32 }
 pub Best is Json
@@ -21,6 +22,39 @@ pub fn Logbook.enter_on(edit self, place: Place, attempt: Best) -> Bool {
   claim every other: Place { other == place or @best_on(other) == old @best_on(other) }
 
   @enter(place.key(), attempt)
+}
+
+fn Logbook.is_starred(self, number: Number) -> Bool {
+  claim result == (@best_on(:uncharted(number)) is some(best) and best.stars >= 1)
+
+  @stars(Place.uncharted(number).key()) > 0
+}
+
+pub fn Logbook.starred(self) -> List<Number> {
+  claim every number: Number { result.has(number) == @is_starred(number) }
+  claim every i in 1..result.size { result[i - 1] < result[i] }
+
+  var numbers = List<Number>()
+  for number in 1000..=3999 {
+    if @is_starred(number) { numbers.push(number) }
+  }
+
+  numbers
+}
+
+// A grade's lowest number that has no star, or its first if they all have.
+pub fn Logbook.next_to_try(self, grade: Grade) -> Number {
+  claim grade.first <= result < grade.first + 1000
+  claim every number in grade.first..result { @is_starred(number) }
+  claim if @is_starred(result) {
+    result == grade.first and every number in result..result + 1000 { @is_starred(number) }
+  }
+
+  for number in grade.first..grade.first + cliffs_per_grade {
+    if not @is_starred(number) { return number }
+  }
+
+  grade.first
 }
 
 // More stars beat fewer, and time settles a tie. A survey without a star isn't worth keeping. This

@@ -5,20 +5,19 @@ import ./coast { cliffs }
 import ./figures { Chough }
 import ./game
 import ./keys
-import ./logbook { Logbook }
+import ./logbook { Best }
+import ./naming
+import ./place { Place }
 import ./report { StarRow }
 import ./survey
-import ./uncharted
+import ./uncharted { Grade, grade_of }
 
 fn size_of(cliff: Cliff) -> Text { "{cliff.depth / 100} m, {cliff.nests.size} nests" }
 
 // A screen reader says a button's label in place of all that's in it.
-fn label_of(cliff: Cliff, book: Logbook) -> Text {
-  var label = "{cliff.name}, {size_of(cliff)}, {book.stars(cliff.name)} of 3 stars"
-  if book.bests.get(cliff.name) is some(best) {
-    label.add(", best time {survey.clock(best.ticks)}")
-  }
-
+fn label_of(name: Str, detail: Str, best: Best?) -> Text {
+  var label = "{name}, {detail}, {best?.stars else 0} of 3 stars"
+  if best is some(record) { label.add(", best time {survey.clock(record.ticks)}") }
   label
 }
 
@@ -36,24 +35,14 @@ pub view Title() {
     <ol>
       for i, cliff in cliffs key i {
         <li>
-          <button
-            class="plain cliff"
-            aria-label={label_of(cliff, game.logbook)}
+          <CliffButton
+            place={:charted(i)}
+            name={cliff.name}
+            detail={size_of(cliff)}
             autofocus={i == @suggested}
-            on.click={game.start(:charted(i))}
           >
-            <span class="swatch cliff-{i}">{i + 1}</span>
-            <span class="name">
-              {cliff.name}
-              <small>{size_of(cliff)}</small>
-            </span>
-            <span class="record">
-              <StarRow stars={game.logbook.stars(cliff.name)}/>
-              if game.logbook.bests.get(cliff.name) is some(best) {
-                <small class="best">{survey.clock(best.ticks)}</small>
-              }
-            </span>
-          </button>
+            {i + 1}
+          </CliffButton>
         </li>
       }
     </ol>
@@ -62,10 +51,54 @@ pub view Title() {
   </section>
 }
 
+// The children go on a swatch of the cliff's colors.
+view CliffButton(place: Place, name: Str, detail: Str, children: view(), ...button) {
+  live best = game.logbook.best_on(place)
+
+  <button
+    class="plain cliff"
+    aria-label={label_of(name, detail, @best)}
+    on.click={game.start(place)}
+    ...
+  >
+    <span class="swatch cliff-{place.light()}">children()</span>
+    <span class="name">
+      {name}
+      <small>{detail}</small>
+    </span>
+    <span class="record">
+      <StarRow stars={@best?.stars else 0}/>
+      if @best is some(best) { <small class="best">{survey.clock(best.ticks)}</small> }
+    </span>
+  </button>
+}
+
 view UnchartedCoast() {
+  live starred = game.logbook.starred()
+
   <section class="coast" aria-labelledby="coast-heading">
     <h2 id="coast-heading">"Uncharted coast"</h2>
+    <div class="ways">
+      <button class="primary today" on.click={game.start_todays()}>"Today's cliff"</button>
+      for grade in Grade.all {
+        <button on.click={game.start_graded(grade)}>{grade.label}</button>
+      }
+    </div>
     <NumberForm/>
+    if not @starred.is_empty() {
+      <h3 id="starred-heading">"Starred"</h3>
+      <ol class="starred" aria-labelledby="starred-heading">
+        for number in @starred {
+          <li>
+            <CliffButton
+              place={:uncharted(number)}
+              name={naming.name_of(number)}
+              detail={grade_of(number).label}
+            ></CliffButton>
+          </li>
+        }
+      </ol>
+    }
   </section>
 }
 

@@ -1,7 +1,11 @@
+import clock { FakeClock }
 import json
-import test_tabs { becomes_true, css, open_tab, wait }
+import test_tabs { BrowserTab, becomes_true, css, open_blank_tab, open_tab, role, wait }
+import time
 import ./logbook { Best, Logbook }
-import ./playing { cliff_button, finish, hold, lower_to, open_game, points_of, rope_end }
+import ./playing {
+  cliff_button, finish, hold, lower_to, number_shown, open_game, open_title, points_of, rope_end,
+}
 
 with test_tabs
 
@@ -149,5 +153,97 @@ test "with any logbook, a screen reader gets all that each cliff's button shows"
     shown.push(tab.name_of(css("{button} .stars")))
     for time in tab.texts(css("{button} .best")) { shown.push("best time {time}") }
     expect tab.name_of(css(button)) == shown.join(", ")
+  }
+}
+
+fn clock_at(moment: Str) -> FakeClock {
+  FakeClock { ms: (time.parse(moment) else panic("bad moment")).ms() }
+}
+
+test "today's cliff goes by the player's own calendar" {
+  (moment, zone, number) = each(
+    ("2027-01-09T23:30:00Z", "Europe/London", 2008),
+    ("2027-01-09T23:30:00Z", "Asia/Tokyo", 2009),
+    ("2027-01-10T07:30:00Z", "America/Los_Angeles", 2008),
+    ("2029-09-26T22:30:00Z", "Europe/London", 2999),
+    ("2029-09-26T23:30:00Z", "Europe/London", 2000),
+    ("2026-12-31T12:00:00Z", "Europe/London", 2999),
+  )
+
+  with Clock = clock_at(moment) {
+    tab = open_blank_tab()
+    tab.set_time_zone(zone)
+    tab.visit("/")
+    tab.store(:local, "muted", "true")
+    tab.click("Today's cliff")
+    expect number_shown(tab) == number
+  }
+}
+
+test "a title that's left open past midnight starts the new day's cliff" {
+  (time_open, number) = each((1s, 2008), (4s, 2009))
+  with Clock = clock_at("2027-01-09T23:59:57Z") {
+    tab = open_title()
+    wait(time_open)
+    tab.click("Today's cliff")
+    expect number_shown(tab) == number
+  }
+}
+
+// The first of these numbers is 2000, and the last is 2199.
+fn star_two_hundred(tab: BrowserTab) {
+  var book = Logbook {}
+  for number in reverse 2000..2200 {
+    _ = book.enter_on(:uncharted(number), Best { stars: 2, ticks: u32(number * 7) })
+  }
+
+  tab.store(:local, "logbook", json.encode(book))
+}
+
+test "Tab goes through the five, and then through the uncharted coast" {
+  tab = open_title()
+  star_two_hundred(tab)
+  expect tab.count(role(:region, "Uncharted coast")) == 1
+  tab.focus(cliff_button("The Minster"))
+  for target in ["Today's cliff", "Easy", "Stiff", "Severe", "Cliff number", "Start"] {
+    tab.press("tab")
+    expect tab.is_focused(target)
+  }
+
+  tab.press("tab")
+  tab.press("enter")
+  expect number_shown(tab) == 2000
+}
+
+test "on a phone with 200 cliffs starred, a finger can start any cliff, with no sideways scrolling" {
+  set_time_limit(3m)
+  (width, height) = each((390, 800), (844, 390))
+  tab = open_blank_tab()
+  tab.add_touch_screen()
+  tab.resize(width, height)
+  tab.visit("/")
+  tab.set_frame_rate(10)
+  star_two_hundred(tab)
+  last = css(".starred li:last-child button")
+  expect tab.count(css(".starred li")) == 200
+  expect tab.bounding_box(cliff_button("The Minster")).y < tab.bounding_box("Today's cliff").y
+
+  // The page's clock starts on 1 March 2027.
+  ways: List<(Text, Int?)> = [
+    (last, 2199), ("Today's cliff", 2059), ("Easy", 1000), ("Stiff", 2200), ("Severe", 3000),
+    ("Start", 2417), (cliff_button("Thrift Head"), none),
+  ]
+
+  for (button, number) in ways {
+    title = tab.bounding_box(css(".title"))
+    expect 0.0 <= title.x and title.x + title.width <= F64(width)
+    expect 0.0 <= title.y and title.y + title.height <= F64(height)
+    expect not tab.overflows_horizontally(css(".title"))
+      and not tab.overflows_horizontally(css("html"))
+    if button == "Start" { tab.type("Cliff number", "2417") }
+    tab.tap(button)
+    expect tab.count(css(".tally")) == 1 and number_shown(tab) == number
+    tab.tap("Pause")
+    tab.tap("All cliffs")
   }
 }

@@ -1,5 +1,10 @@
 // Helpers for the tests that play the game in a page.
 import test_tabs { BrowserTab, becomes_true, css, open_blank_tab, open_tab, wait }
+import ./cliff { Cliff }
+import ./climber { Climber }
+import ./geometry { Point }
+import ./vector { Vector }
+import ./warden
 
 // The corners of a path that's made of straight lines.
 pub fn points_of(tab: BrowserTab, selector: Str) -> List<(Int, Int)> {
@@ -71,6 +76,32 @@ pub fn lower_to(tab: BrowserTab, y: Int) {
   while rope_end(tab).1 < y { wait(50ms) }
   tab.key_up("down")
   wait(500ms)
+}
+
+fn hold_for(tab: BrowserTab, keys: [Str], time: Duration) {
+  for key in keys { tab.key_down(key) }
+  wait(time)
+  for key in keys { tab.key_up(key) }
+}
+
+// Follows the warden's route by the arrow keys, until this many nests are counted.
+pub fn count_nests(tab: BrowserTab, cliff: Cliff, nests: Int) {
+  var climber = Climber { at: Vector { x: F64(cliff.stake.x), y: 200.0 } }, target = Vector {}
+  for leg in cliff.route {
+    if leg is :go(x, y) { target = Vector.of(Point { x, y }) }
+    loop {
+      counted = tab.count(css(".tag"))
+      if counted == nests { return }
+      if leg is :go(..) and warden.has_reached(climber, target) { break }
+      if leg is :look(nest) and counted > nest { break }
+      path = points_of(tab, ".rope").map(((x, y)) => Point { x, y })
+      at = Vector.of(path[path.size - 1])
+      climber = Climber { at, velocity: (at - climber.at) * 20.0 }
+      controls = warden.steer(climber, path[path.size - 2], target)
+      keys = [["left", "", "right"][controls.run + 1], ["up", "", "down"][controls.feed + 1]]
+      hold_for(tab, keys.filter(key => key != ""), 50ms)
+    }
+  }
 }
 
 // This ends just as the survey appears.
