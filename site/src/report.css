@@ -36,6 +36,9 @@ li { display: grid; grid-template-columns: auto auto 1fr; align-items: center; c
 
 footer { display: flex; flex-wrap: wrap; justify-content: end; gap: .5rem; margin: 0; padding: 1rem 1.75rem 1.25rem; background: var(--paper) }
 
+.sharing { flex: 100%; display: flex; align-items: center; gap: .5rem }
+.sharing p { flex: 1; margin: 0; font-size: .875rem; line-height: 1.2; text-align: right }
+
 /* Some browsers report no press on a disabled button, and the survey has to hear an early one. */
 button:disabled { pointer-events: none }
 
@@ -45,6 +48,6 @@ button:disabled { pointer-events: none }
   .amount { font-size: 1.25rem }
   figure { order: 1; border: 0; padding: .75rem 1rem }
   .drawing { height: 24rem }
-  footer button { flex: 1 1 9rem }
+  footer > button { flex: 1 1 9rem }
   footer { order: 2; position: sticky; bottom: 0; padding: .75rem 1rem; border-top: 1px solid #d9cfb6 }
 }

@@ -1,6 +1,7 @@
 // The finished survey.
 import icons { Icon }
 import widgets/dialog
+import ./address
 import ./chart { Chart, Traces }
 import ./descent { Descent }
 import ./game
@@ -97,10 +98,32 @@ pub view Report(descent: Descent) {
 view Choices(is_good: Bool, is_pointer_early: Bool, ...footer) {
   live next = game.place.next()
 
+  var copy_notice = ""
+
   // A key or a screen reader makes a click that has no count.
   fn is_meant(click: PointerEvent) -> Bool { click.click_count == 0 or not is_pointer_early }
 
+  action copy_link() {
+    skip if running
+
+    @copy_notice = ""
+    is_copied = await Clipboard.write(address.link())
+    @copy_notice = if is_copied { "Link copied." } else { "The link wasn't copied. It's in the address bar." }
+  }
+
   <footer ...>
+    if game.place is :uncharted(_) {
+      <div class="sharing">
+        <p role="status">{@copy_notice}</p>
+        <button
+          class="ghost"
+          disabled={game.is_survey_guarded}
+          on.click={if is_meant(event) { copy_link() }}
+        >
+          <Icon name={icons.link}/>"Copy link"
+        </button>
+      </div>
+    }
     <button
       class="ghost"
       disabled={game.is_survey_guarded}
