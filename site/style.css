@@ -19,6 +19,14 @@
 .cliff-3 { --rock: #d0c09a; --sky: #3f9be0; --haze: #d6f0f7; --sea: #0f86a3; --turf: #76a63f }
 .cliff-4 { --rock: #b99f9b; --sky: #6a68ab; --haze: #ffcf9e; --sea: #3d5387; --turf: #6f8149 }
 
+/* An uncharted cliff has one of those lights, and may have another stone. */
+.stone-1 { --rock: #d8d5c8; --turf: #7fa84f }
+.stone-2 { --rock: #a3ab98; --turf: #57834a }
+.stone-3 { --rock: #cfae7c; --turf: #8f9d48 }
+.stone-4 { --rock: #a7a1b3; --turf: #64895a }
+.stone-5 { --rock: #c4a79a; --turf: #79934c }
+.stone-6 { --rock: #9fb0b3; --turf: #6a9a62 }
+
 main {
   position: fixed;
   inset: 0;

@@ -11,7 +11,7 @@ import ./scene { Scene }
 
 view Page() {
   <main
-    class="light cliff-{game.place.light()}"
+    class="light cliff-{game.place.light()} stone-{game.place.stone()}"
     class.titled={game.screen == :title}
     on.keydown={keys.key_down(event)}
     on.keyup={keys.key_up(event)}

@@ -21,6 +21,8 @@ pub data Cliff {
   spurs: List<Spur> = [],
   anchors: List<Point> = [],
   route: List<Leg> = [],
+  // This makes its rock look different from that of other cliffs of its depth.
+  rock_seed: Int = 0,
 }
 
 // A craggy spur. Its corners are unevenly spaced round an ellipse, which keeps it convex.

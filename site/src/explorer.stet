@@ -30,6 +30,7 @@ pub fn cliff_numbered(number: Number) -> Cliff {
       ..cliff,
       advice: naming.advice(cliff, trial.rope),
       par_seconds: par_for(trial.ticks),
+      rock_seed: number,
     }
   }
 

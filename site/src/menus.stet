@@ -61,7 +61,7 @@ view CliffButton(place: Place, name: Str, detail: Str, children: view(), ...butt
     on.click={game.start(place)}
     ...
   >
-    <span class="swatch cliff-{place.light()}">children()</span>
+    <span class="swatch cliff-{place.light()} stone-{place.stone()}">children()</span>
     <span class="name">
       {name}
       <small>{detail}</small>

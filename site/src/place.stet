@@ -29,6 +29,11 @@ pub fn Place.light(self) -> Int {
   }
 }
 
+// Which other stone it's made of, from style.css, or 0 for the one that goes with those colors.
+pub fn Place.stone(self) -> Int {
+  if self is :uncharted(number) { number % 7 } else { 0 }
+}
+
 // What the logbook keeps this cliff's best under.
 pub fn Place.key(self) -> Text {
   match self {

@@ -85,3 +85,16 @@ test "after an uncharted cliff, the warden behind the title goes back to the fiv
   expect becomes_true(30s, () => points_of(tab, ".rope")[0] == (1500, 0))
   expect tab.count(css(".title")) == 1 and tab.stored(:local, "logbook") is none
 }
+
+test "uncharted cliffs differ in their colors and their cracks, even at one depth" with test_tabs {
+  var colors = Set<Text?>(), cracks = Set<Text?>(), depths = Set<Text?>()
+  tab = open_title()
+  for number in 1000..1012 {
+    tab.visit("/?cliff={number}")
+    colors.add(tab.attribute(css("main"), "class"))
+    cracks.add(tab.attribute(css(".cracks"), "d"))
+    depths.add(tab.attribute(css(".rock"), "viewBox"))
+  }
+
+  expect colors.size == 12 and cracks.size == 12 and depths.size < 12
+}
