@@ -15,6 +15,7 @@ view Page() {
     class.titled={game.screen == :title}
     on.keydown={keys.key_down(event)}
     on.keyup={keys.key_up(event)}
+    on.pointerup={if game.screen == :climbing { announcer.warm_up() }}
   >
     <Scene descent={game.descent}/>
     match game.screen {

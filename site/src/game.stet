@@ -69,15 +69,21 @@ fn begin(place: Place, screen: Screen, warden: Warden?) {
   @warden = warden
   input.release_all()
   announcer.forget_news()
-  if screen == :climbing {
-    @refusals = 0
-    announcer.warm_up()
-  }
+  if screen == :climbing { @refusals = 0 }
 }
 
-pub fn start(place: Place) { begin(place, :climbing, none) }
+pub fn start(place: Place) {
+  begin(place, :climbing, none)
+  announcer.warm_up()
+}
+
 pub fn restart() { start(@place) }
-pub fn watch_warden() { begin(@place, :climbing, Warden()) }
+
+pub fn watch_warden() {
+  begin(@place, :climbing, Warden())
+  announcer.warm_up()
+}
+
 pub fn show_title() { begin(@place, :title, Warden()) }
 
 pub fn start_todays() {
@@ -87,8 +93,13 @@ pub fn start_todays() {
 
 pub fn start_graded(grade: Grade) { start(:uncharted(@logbook.next_to_try(grade))) }
 
+// A link gets here without a press, so the sound is left for the first control to set up.
 pub fn start_numbered(text: Str) {
-  if uncharted.parse(text) is some(number) { start(:uncharted(number)) } else { @refusals += 1 }
+  if uncharted.parse(text) is some(number) {
+    begin(:uncharted(number), :climbing, none)
+  } else {
+    @refusals += 1
+  }
 }
 
 pub fn pause() {

@@ -43,6 +43,7 @@ pub fn key_down(event: KeyEvent) {
   if game.screen == :climbing and not game.is_watching and input.move_for(event) is some(move) {
     event.prevent_default()
     if not event.repeat { input.press(event.code, move) }
+    announcer.warm_up()
     return
   }
 

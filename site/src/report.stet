@@ -108,7 +108,11 @@ view Choices(is_good: Bool, is_pointer_early: Bool, ...footer) {
 
     @copy_notice = ""
     is_copied = await Clipboard.write(address.link())
-    @copy_notice = if is_copied { "Link copied." } else { "The link wasn't copied. It's in the address bar." }
+    @copy_notice = if is_copied {
+      "Link copied."
+    } else {
+      "The link wasn't copied. It's in the address bar."
+    }
   }
 
   <footer ...>

@@ -26,7 +26,8 @@ pub data Rockface {
 }
 
 pub fn Rockface.of(cliff: Cliff) -> Rockface {
-  var rng = random.stream(cliff.depth, cliff.rock_seed), face = Rockface { spray_line: cliff.depth - 600 }
+  var rng = random.stream(cliff.depth, cliff.rock_seed)
+  var face = Rockface { spray_line: cliff.depth - 600 }
   bottom = cliff.depth + water_below + 100
   face.outline = paths.polygon(
     ragged_edge(edit rng, 0, -1, bottom) + ragged_edge(edit rng, face_width, 1, bottom).reversed()
