@@ -10,7 +10,7 @@ import ./naming
 import ./place { Place }
 import ./report { StarRow }
 import ./survey
-import ./uncharted { Grade, grade_of }
+import ./uncharted { Grade, Number, grade_of }
 
 fn size_of(cliff: Cliff) -> Text { "{cliff.depth / 100} m, {cliff.nests.size} nests" }
 
@@ -73,6 +73,10 @@ view CliffButton(place: Place, name: Str, detail: Str, children: view(), ...butt
   </button>
 }
 
+// A screen reader and a phone's Find get only the rows that are drawn, so a list is drawn whole
+// until taking it away would hold up the start of a cliff.
+const longest_whole_list = 300
+
 view UnchartedCoast() {
   live starred = game.logbook.starred()
 
@@ -88,18 +92,24 @@ view UnchartedCoast() {
     if not @starred.is_empty() {
       <h3 id="starred-heading">"Starred"</h3>
       <ol class="starred" aria-labelledby="starred-heading">
-        for number in @starred {
-          <li>
-            <CliffButton
-              place={:uncharted(number)}
-              name={naming.name_of(number)}
-              detail={grade_of(number).label}
-            ></CliffButton>
-          </li>
+        if @starred.size <= longest_whole_list {
+          for number in @starred { <StarredRow number={number}/> }
+        } else {
+          for number in @starred row_height 58 { <StarredRow number={number}/> }
         }
       </ol>
     }
   </section>
+}
+
+view StarredRow(number: Number) {
+  <li>
+    <CliffButton
+      place={:uncharted(number)}
+      name={naming.name_of(number)}
+      detail={grade_of(number).label}
+    ></CliffButton>
+  </li>
 }
 
 view NumberForm() {
