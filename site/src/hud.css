@@ -56,6 +56,7 @@ dd { margin: 0; font-weight: 700; font-variant-numeric: tabular-nums; white-spac
 
 @media (height < 30rem) {
   .advice { top: .75rem; width: 42vw; padding: .5rem .75rem; font-size: .9rem }
+  h1 { max-width: max(9rem, 29vw - 2.8rem) }
 }
 
 /* Running goes under the left thumb, and the rope under the right. */

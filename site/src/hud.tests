@@ -1,4 +1,4 @@
-import test_tabs { css, wait }
+import test_tabs { css, open_tab, wait }
 import ./playing { hold, lower_to, open_game, points_of, rope_end }
 
 with test_tabs
@@ -54,4 +54,14 @@ test "a kick pays out rope twice as fast, however short the tap" {
   tab.press("space")
   hold(tab, "down", 1800ms)
   expect rope_end(tab).1 > 950
+}
+
+test "on a phone, a long name and its number stay clear of the advice and the tools" {
+  set_time_limit(120s)
+  (width, height) = each((360, 700), (667, 375), (844, 390))
+  tab = open_tab("/?cliff=1052")
+  tab.resize(width, height)
+  expect tab.texts(css(".tally h1")) == ["Thunder Gully, No. 1052"]
+  name = tab.bounding_box(css(".tally h1"))
+  for other in [".advice", ".tools"] { expect not name.overlaps(tab.bounding_box(css(other))) }
 }
