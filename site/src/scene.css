@@ -29,5 +29,5 @@
 .ring-edge { fill: none; stroke: var(--ink); stroke-width: 25 }
 .ring { fill: none; stroke: var(--anchor); stroke-width: 15 }
 .bolt { fill: #dfe3e8; stroke: var(--ink); stroke-width: 6 }
-.letter { font-size: 120px; font-weight: 700; text-anchor: middle; fill: var(--anchor); stroke: var(--ink); stroke-width: 22; stroke-linejoin: round; paint-order: stroke }
+.letter { font-size: 135px; font-weight: 700; text-anchor: middle; fill: var(--ink); stroke: var(--paper); stroke-width: 26; stroke-linejoin: round; paint-order: stroke }
 .within-reach { fill: none; stroke: var(--anchor); stroke-width: 16 }

@@ -71,7 +71,7 @@ view Anchor(at: Point, letter: Str, is_clipped: Bool) {
     <circle class="ring-edge" r="36"/>
     <circle class="ring" r="36"/>
     <circle class="bolt" cy="-40" r="17"/>
-    <text class="letter" x="130" y="42">{letter}</text>
+    <text class="letter" x="135" y="47">{letter}</text>
   </g>
 }
 
