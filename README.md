@@ -58,6 +58,8 @@ And these are its other rules:
 - Today's cliff is 2000 on 1 January 2027, and one more each day by your device's calendar, round and
   round the Stiff grade. "Next cliff" goes round its grade too.
 - A cliff is starred once it has one star. Bests are kept by number, and two cliffs may share a name.
+- The title scrolls as a whole, with the five first and the starred list last. Past 300 starred cliffs,
+  that list draws only the rows near the screen, so a screen reader gets the rest as it's scrolled.
 - A number is written in digits alone, with any spaces round it. So "+2417" and "2417.0" are refused.
 - The address follows the game without adding to the browser's history, so Back leaves the game. A bad
   number is taken off the address at once, and its refusal stays until you start a cliff.
@@ -103,7 +105,7 @@ descent, on any cliff and with any controls. They say nothing of the moments bet
   unclip it has gone round each spur as many times as the climber has, and the same way. This is
   checked on every change, and one that fails is refused. What's proved is that the check can't be
   skipped, and that it's enough. That takes a spur to be convex, with its corners clockwise round its
-  center, which is only tested, for the five cliffs. (`spur.stet`, `rope.stet`, `descent.stet`)
+  center, which is only tested, for every cliff. (`spur.stet`, `rope.stet`, `descent.stet`)
 - **The rope unwraps in exactly the reverse order that it wrapped.** It's one rope for the whole
   descent, its log is only added to, and whatever it comes off is the latest thing that it's still
   on. That it does come off when it should is only tested. (`rope.stet`, `descent.stet`)
@@ -127,6 +129,12 @@ descent, on any cliff and with any controls. They say nothing of the moments bet
   `sweep.stet`, `descent.stet`)
 - Stars are given as described above. The logbook takes a survey exactly when it has a star, and beats
   that cliff's best on stars or else on time. (`survey.stet`, `logbook.stet`)
+- **Entering one cliff's survey in the logbook never changes another's best,** or gives it one. That
+  the game enters it under the cliff that was played is only tested. (`logbook.stet`, `place.stet`)
+- The starred list has just the uncharted cliffs that have a star, in order. A grade offers its lowest
+  number that has none, or else its first. The next number and each date's number are as described
+  above, and so is the par for a given time. Finding your date and timing the warden are only tested.
+  (`logbook.stet`, `uncharted.stet`, `explorer.stet`)
 
 ### Only tested
 
@@ -137,10 +145,19 @@ descent, on any cliff and with any controls. They say nothing of the moments bet
   hauling in stops about a meter short.
 - That every cliff can be done for three stars, as the warden does with a player's controls, and that
   no two anchors are within reach at once.
+- The rules of the uncharted cliffs. Before you're given one, the warden goes down it by the game's own
+  rules, so its full count and its 40 cm of room are checked on every call. The tests make all three
+  thousand, and check each against the table, its advice and every rule for its layout and its warden.
+  Random play is tried on only a few of them.
+- That a number always means the same cliff. A test holds a fingerprint of all three thousand, and
+  `stet test --js` gets the same one from the page's JavaScript.
+- That a cliff is ready within a second. `test/ready.mjs` times those that take the most work, which
+  need about 0.2 s on a desktop, and 0.6 s with its processor slowed four times.
+- The address and "Copy link". `test/link.mjs` tries a clipboard that refuses.
 - The page: that it plays 120 ticks a second, what it shows and saves, and its keys and buttons. On
-  every cliff, each ring, spur and anchor is read back and compared with the rules, and so are the
-  counts that a screen reader is given. On two, so is each stretch of the survey's swept area. The
-  scenery isn't checked, and the sound is only tested not to fail.
+  the five and on four uncharted cliffs, each ring, spur and anchor is read back and compared with the
+  rules. On the five, so are the counts that a screen reader is given, and on two, each stretch of the
+  survey's swept area. The scenery is only tested to vary, and the sound to be set up and not to fail.
 - That a survey outlasts each kind of press in its first second, that each way of beginning a descent
   leaves no message behind, and that a held key does no more to the screens than one press.
 - That a screen reader gets all that a cliff's button shows, which is read from the markup. Other
@@ -154,13 +171,18 @@ It's all in `site/src`.
 |-|-|
 | Rules | `geometry`, `spur`, `wrapping`, `rope`, `nest`, `climber`, `outline`, `sweep`, `descent`, `survey`, `logbook`, `news` |
 | Lemmas | `spur_lemmas`, `outline_lemmas` |
-| Cliffs | `cliff`, `coast`, `warden` |
-| State | `game`, `keys`, `input`, `announcer` |
+| Cliffs | `cliff`, `coast`, `warden`, `place` |
+| Uncharted cliffs | `uncharted`, `explorer`, `layout`, `draft`, `naming` |
+| State | `game`, `address`, `keys`, `input`, `announcer` |
 | Views | `app`, `menus`, `hud`, `report`, `chart`, `scene`, `ledge`, `figures`, `scenery`, `rockface` |
+
+An uncharted cliff is laid out round a simulated descent. So a change to how the climber moves or the
+warden steers would change the cliffs that people have starred and shared, as would one to the layout
+or the lists of names. The fingerprint in `explorer.tests` is there to stop that.
 
 The page uses Stet's look, icons, dialogs, toasts and shortcuts. It leaves out these parts:
 
 - `extra/data_table`, since the survey's nests are a short list that's numbered to match the map,
-  with nothing to sort or filter.
+  with nothing to sort or filter. The starred cliffs are buttons like the five's, in one fixed order.
 - `extra/zoomable`, since the whole map fits on the page, and the game's own view follows the climber.
 - `widgets/shortcuts` for the keys that move the climber, since those are held and not just pressed.
