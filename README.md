@@ -18,6 +18,7 @@ It's written in Stet, whose pages are experimental. It has only been tried in Ch
 | ↓ ↑ or S W | Pay out rope, or haul it in. |
 | Space | Kick away from the face. In the air you swing freely, and rope runs out twice as fast. |
 | C or E | Clip the anchor that's within reach, or unclip it. |
+| Q | Flick the rope out of your latest clip, however far away that is. |
 | R, P or Escape, M | Start again, pause or carry on, mute. |
 
 There are buttons for fingers too. Stop inside a nest's white ring to count it, and keep yourself
@@ -27,6 +28,29 @@ nests, and draws the area that the rope swept.
 There are five cliffs. A full count earns one star, a full count with no bird flushed earns two, and
 doing that within par earns three. Your best surveys are kept in the browser. If you're stuck, pause
 and watch the warden.
+
+## Flicking
+
+A flick is an unclip that needn't be within reach. It doesn't move you, it costs nothing, and the
+survey tells it like any unclip. These must always hold:
+
+- A flick undoes your latest clip and no other, and only when you ask.
+- A descent with no flick goes exactly as it did before there were flicks.
+
+And these are its other rules:
+
+- **A flick does nothing while the rope is on a spur that it caught on since the clip.** The rope comes
+  off things in exactly the reverse order that it went on, so swing it off the spur first. A flick is
+  for when you're swinging from an anchor.
+- It needs your feet on the rock, and isn't kept for the landing. It does nothing while you're paused,
+  watching the warden or on a survey, and it doesn't start the clock. On a cliff with anchors there's a
+  "Flick" button, which looks unready whenever a flick would do nothing.
+- One press undoes one clip, however long it's held, and two presses in one tick count as one. If C or
+  E comes in the same tick, the flick is ignored, even with no anchor in reach.
+- The freed rope pulls taut at once, so it may come off spurs above the anchor, or catch on others. If
+  that leaves you too far from plumb, you slip as usual.
+- All that the rope crosses counts as swept. A bird flushes if the rope comes to lie within its alarm
+  distance, but not if the rope jumps right over its red ring, since birds are judged only at ticks.
 
 ## The uncharted coast
 
@@ -88,9 +112,9 @@ Where the brief was silent, these were decided:
   buttons look unready until then. It can be read and scrolled at once, and a new best is saved at once.
 - Every message on the screen is about the descent that's on the screen. However a descent begins, it
   shows none from an earlier one.
-- W, A, S, D, E and C go by their places on a QWERTY keyboard, and the key that types C also clips, on
-  any layout. Where a letter and a place clash, the place wins. So on a layout that has its C where
-  QWERTY has W, A, S or D, that key moves the climber and doesn't clip.
+- W, A, S, D, E, C and Q go by their places on a QWERTY keyboard. On any layout, the key that types C
+  also clips, and the one that types Q also flicks. Where a letter and a place clash, the place wins.
+  So on AZERTY, the key that types Q runs left, and the one above it flicks.
 - A key that's held acts only on the screen where it was pressed. Holding one never does more to the
   screens than pressing it once.
 - R, P and M work while you're climbing or watching the warden. While you're paused, P is "Carry on"
