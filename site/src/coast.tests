@@ -1,3 +1,4 @@
+import fnv
 import random
 import ./climber { Controls }
 import ./descent { Descent, reach }
@@ -145,4 +146,45 @@ test "from anywhere, paying out and running from side to side leads to the boat"
   }
 
   expect descent.is_over()
+}
+
+// The warden and a wild player take turns, a second at a time. The player presses C whether or not
+// there's an anchor in reach.
+fn shared_descent(cliff: Cliff, seed: Int) -> Descent {
+  var rng = random.new(seed), descent = Descent(cliff), warden = Warden()
+  for second in 0..40 {
+    (run, feed, kick) = (rng.below(3) - 1, rng.below(3) - 1, rng.below(5) == 0)
+    for _ in 0..ticks_per_second {
+      wild = Controls { run, feed, kick, clip: rng.below(40) == 0 }
+      descent.advance(if second % 3 == 2 { wild } else { warden.decide(descent) })
+    }
+  }
+
+  descent
+}
+
+// The fingerprint was taken before there were flicks.
+test "a descent with no flick goes exactly as it always has" {
+  set_time_limit(120s)
+  var fingerprint = fnv.hash_32(""), stories = List<Text>()
+  for id in [0, 1, 2, 3, 4, 2000, 2417, 3000, 3999] {
+    for seed in 0..4 {
+      descent = shared_descent(cliff_known_as(id), seed)
+      story = survey.rope_story(descent.rope)
+      var text = "{descent.ticks} {descent.sweep.square_meters()} {story.join(", ")}"
+      for point in descent.trail + descent.rope.path() { text.add(" {point.x},{point.y}") }
+      for watch in descent.watches {
+        text.add(" {survey.finding(watch)} {survey.disturbance(watch) else "Calm"}")
+      }
+
+      fingerprint = fnv.hash_32(text, earlier: fingerprint)
+      stories.append(story)
+    }
+  }
+
+  for words in ["caught on", "came off", "clipped to", "unclipped from"] {
+    expect stories.any(part => part.starts_with(words))
+  }
+
+  expect fingerprint == 770_606_216
 }
