@@ -113,11 +113,24 @@ pub fn Descent.offer(self) -> Offer? {
   if @rope.is_clipped_to(anchor) { none } else { :clip(anchor) }
 }
 
+// A flick reaches any distance, but takes both feet on the rock. And the rope can't come out of a
+// clip before it's off every spur that it caught on since.
+pub fn Descent.can_flick(self) -> Bool {
+  claim result == (@out() == 0 and @rope.bends.last()?.hold is some(:anchor(_)))
+
+  not @climber.is_airborne() and @rope.pivot().hold is :anchor(_)
+}
+
 // Plays one tick. Nothing else changes a descent.
 pub fn Descent.advance(edit self, controls: Controls) {
   claim if old @is_over() { identical(self, old self) } else { @ticks == old @ticks + 1 }
 
-  claim changes_clips_as_asked(old self, @rope, controls.clip)
+  claim changes_clips_as_asked(old self, @rope, controls)
+
+  // No tick costs the player any clip but the latest, or that one without a press.
+  spec clips = (old @rope).fixings()
+  claim @rope.fixings()[..clips.size - 1] == clips[..clips.size - 1]
+  claim controls.clip or controls.flick or @rope.fixings() == clips
 
   // Every nest is judged, once, by where the climber and the whole rope have just moved to.
   claim @watches.size == (old @watches).size
@@ -133,7 +146,7 @@ pub fn Descent.advance(edit self, controls: Controls) {
 
   if @is_over() { return }
   before = @rope.path()
-  if controls.clip { @use_anchor() }
+  if controls.clip { @use_anchor() } else if controls.flick { @flick() }
   @move(controls)
   after = @rope.path()
   if after != before { @sweep.add(before, after) }
@@ -144,11 +157,19 @@ pub fn Descent.advance(edit self, controls: Controls) {
   for edit watch in @watches { watch.observe(pose, @ticks) }
 }
 
-// The clips change only when the player asks, and then only by the one that was offered.
-spec fn changes_clips_as_asked(before: Descent, rope: Rope, is_asked: Bool) -> Bool {
+// The clips change only when the player asks. C changes just the one that was offered, and a flick
+// with no C undoes just the latest.
+spec fn changes_clips_as_asked(before: Descent, rope: Rope, controls: Controls) -> Bool {
   (was, now) = (before.rope.fixings(), rope.fixings())
   if now == was { return rope.is_held_like(before.rope, none) }
-  is_asked and match before.offer() {
+  if not controls.clip {
+    return controls.flick
+      and before.can_flick()
+      and rope.is_held_like(before.rope, some(before.rope.pivot().hold))
+      and now + [before.rope.pivot()] == was
+  }
+
+  match before.offer() {
     some(:clip(i)) => rope.is_held_like(before.rope, none)
       and now == was + [Bend { at: before.cliff.anchors[i], hold: :anchor(i) }]
     some(:unclip(i)) =>
@@ -158,12 +179,22 @@ spec fn changes_clips_as_asked(before: Descent, rope: Rope, is_asked: Bool) -> B
 }
 
 fn Descent.use_anchor(edit self) {
-  claim changes_clips_as_asked(old self, @rope, true) and @rope.end == old @rope.end
+  claim changes_clips_as_asked(old self, @rope, Controls { clip: true })
+    and @rope.end == old @rope.end
 
   _ = match @offer() {
     some(:clip(anchor)) => @rope.clip(anchor, @cliff.anchors[anchor])
     some(:unclip(anchor)) => @rope.unclip(anchor, @cliff.anchors[anchor])
     none => false
+  }
+}
+
+fn Descent.flick(edit self) {
+  claim changes_clips_as_asked(old self, @rope, Controls { flick: true })
+  claim @rope.end == old @rope.end and identical(@climber, old @climber)
+
+  if @can_flick() and @rope.pivot().hold is :anchor(anchor) {
+    _ = @rope.unclip(anchor, @cliff.anchors[anchor])
   }
 }
 

@@ -1,7 +1,8 @@
 import ./coast { cliffs }
-import ./helpers { at, block }
+import ./helpers { at, block, is_taut }
 import ./nest { Alarm, Nest, ticks_per_second }
 import ./spur { Spur }
+import ./survey
 
 const wall = Cliff {
   name: "Test Wall",
@@ -208,4 +209,112 @@ test "a swing that catches on a spur leaves no gap in the swept area" {
   }
 
   expect is_swept(descent, 1570, 1250) and not is_swept(descent, 1580, 1250)
+}
+
+// Goes down past each of a cliff's anchors, clipping it, and stops this far down.
+fn clipped_on(cliff: Cliff, y: Int) -> Descent {
+  var descent = Descent(cliff)
+  for anchor in cliff.anchors {
+    lower_to(edit descent, anchor.y)
+    descent.advance(Controls { clip: true })
+  }
+
+  lower_to(edit descent, y)
+  descent
+}
+
+const two_anchors = Cliff { ..wall, anchors: [at(1450, 1200), at(1500, 1800)] }
+
+test "each flick undoes the latest clip, from out of reach, and leaves the climber in place" {
+  var descent = clipped_on(two_anchors, 2600)
+  end = descent.rope.end
+  expect descent.offer() is none and descent.can_flick()
+  descent.advance(Controls { flick: true })
+  expect descent.rope.path() == [at(1500, 0), at(1450, 1200), end] and descent.can_flick()
+  descent.advance(Controls { flick: true })
+  expect descent.rope.path() == [at(1500, 0), end]
+  expect_no_flick(descent)
+}
+
+fn expect_no_flick(descent: Descent) {
+  var flicked = copy descent, left_alone = copy descent
+  flicked.advance(Controls { flick: true })
+  left_alone.advance(Controls {})
+  expect not descent.can_flick() and flicked == left_alone
+}
+
+test "a flick does nothing at any tick of a kick, but can come with the kick or just after it" {
+  var descent = clipped_on(two_anchors, 2600)
+  descent.advance(Controls { kick: true, flick: true })
+  expect descent.rope.pivot().hold == :anchor(0) and descent.climber.is_airborne()
+  while descent.climber.is_airborne() {
+    expect_no_flick(descent)
+    descent.advance(Controls { flick: true })
+  }
+
+  expect descent.rope.pivot().hold == :anchor(0)
+  descent.advance(Controls { flick: true })
+  expect descent.rope.pivot().hold == :stake
+}
+
+test "C in the same tick overrules a flick, even with no anchor in reach" {
+  var both = clipped_on(two_anchors, each(1900, 2600)), just_c = copy both
+  for _ in 0..2 {
+    both.advance(Controls { clip: true, flick: true })
+    just_c.advance(Controls { clip: true })
+    expect both == just_c
+  }
+}
+
+test "a flick waits until the rope is off a spur that it caught on since the clip" {
+  var descent = clipped_on(Cliff { ..wall, spurs: [block("the Ear", 1680, 1800)] }, 2600)
+  play(edit descent, Controls { run: 1 }, 2)
+  expect descent.rope.pivot().hold is :spur(..)
+  expect_no_flick(descent)
+
+  while descent.rope.pivot().hold is :spur(..) { descent.advance(Controls { run: -1 }) }
+  descent.advance(Controls { run: -1, flick: true })
+  expect not descent.rope.is_clipped_to(0)
+}
+
+// Clips the wall's anchor, and runs out to the right far below it.
+fn swung_out(cliff: Cliff) -> Descent {
+  var descent = clipped_on(cliff, 2400)
+  while descent.rope.end.x < 2300 { descent.advance(Controls { run: 1 }) }
+  descent
+}
+
+test "the flicked rope catches on a spur that the clip had kept it from" {
+  var descent = swung_out(Cliff { ..wall, spurs: [block("the Ear", 1750, 1000)] })
+  descent.advance(Controls { flick: true })
+  expect descent.rope.path() == [at(1500, 0), at(1650, 1100), descent.rope.end]
+  expect is_taut(descent.rope) and descent.flushed() == 0
+  expect survey.rope_story(descent.rope)
+    == ["clipped to anchor A", "unclipped from anchor A", "caught on the Ear"]
+}
+
+test "the flicked rope comes off a spur that the clip had kept it on" {
+  var descent =
+    Descent(Cliff { ..wall, spurs: [block("the Ear", 1650, 600)], anchors: [at(1900, 1500)] })
+  lower_to(edit descent, 1500)
+  while descent.offer() is none { descent.advance(Controls { run: 1 }) }
+  descent.advance(Controls { clip: true })
+  lower_to(edit descent, 2800)
+  while descent.rope.end.x > 1450 { descent.advance(Controls { run: -1 }) }
+  descent.advance(Controls { flick: true })
+  expect descent.rope.path() == [at(1500, 0), descent.rope.end]
+  expect survey.rope_story(descent.rope)
+    == ["caught on the Ear", "clipped to anchor A", "unclipped from anchor A", "came off the Ear"]
+}
+
+// At that nest's level, the flick takes the rope from 14.5 m across to about 19.5 m.
+test "a flick sweeps all that the rope crosses, and flushes a bird only where it comes to lie" {
+  (x, culprit) = each((1700, none), (1950, some(nest.Culprit.rope)))
+  ledge = Nest { name: "Ledge", at: at(x, 1150), alarm: 150, brood: :eggs(3) }
+  var descent = swung_out(Cliff { ..wall, nests: [ledge] })
+  expect descent.flushed() == 0 and not is_swept(descent, 1700, 1150)
+  descent.advance(Controls { flick: true })
+  expect descent.watches[0].flush?.culprit == culprit
+  expect is_swept(descent, 1700, 1150) and is_swept(descent, 1900, 1150)
+  expect not is_swept(descent, 2000, 1150)
 }
