@@ -188,3 +188,36 @@ test "a descent with no flick goes exactly as it always has" {
 
   expect fingerprint == 770_606_216
 }
+
+// The claims would let the rope refuse every flick, and say nothing about slack.
+test "in wild play, a flick works just when it's ready, and leaves the rope taut" {
+  set_time_limit(120s)
+  cliff = cliff_known_as(each(2, 3, 4, 2000, 3000, 3999))
+  var rng = random.new(each(0..3)), descent = Descent(cliff), warden = Warden()
+  var wild = Controls {}, flicks = 0
+  while not descent.is_over() and descent.ticks < 40 * ticks_per_second {
+    if rng.chance(0.01) {
+      wild = Controls { run: rng.between(-1, 1), feed: rng.between(0, 1), kick: rng.chance(0.2) }
+    }
+
+    is_clipped = clips_of(descent) > 0
+    descent.advance(
+      if is_clipped {
+        Controls { ..wild, clip: descent.offer() is some(:clip(_)) }
+      } else {
+        warden.decide(descent)
+      }
+    )
+    if descent.is_over() or descent.ticks % 10 != 0 { continue }
+
+    var flicked = copy descent
+    flicked.advance(Controls { flick: true })
+    expect clips_of(descent) - clips_of(flicked) == (if descent.can_flick() { 1 } else { 0 })
+    expect is_taut(flicked.rope) and is_within(flicked.rope.end, 0, descent.rope.end, 15)
+    if descent.can_flick() { flicks += 1 }
+  }
+
+  expect flicks > 0
+}
+
+fn clips_of(descent: Descent) -> Int { descent.rope.bends.count(bend => bend.hold is :anchor(_)) }
