@@ -3,6 +3,7 @@ import random
 import ./climber { Controls }
 import ./descent { Descent, reach }
 import ./explorer { cliff_numbered }
+import ./fairness { expect_no_pinch }
 import ./geometry { is_within, side }
 import ./helpers { is_taut, wardens_descent }
 import ./nest { ticks_per_second }
@@ -41,6 +42,10 @@ test "no two anchors are within reach at once" {
       expect cliff.anchors.count(other => is_within(anchor, 0, other, 2 * reach)) == 1
     }
   }
+}
+
+test "no rope from an anchor can be pinched between two spurs" {
+  for cliff in cliffs { expect_no_pinch(cliff) }
 }
 
 // One of the five by its place in the list, or an uncharted cliff by its number.

@@ -193,9 +193,7 @@ fn Descent.flick(edit self) {
   claim changes_clips_as_asked(old self, @rope, Controls { flick: true })
   claim @rope.end == old @rope.end and identical(@climber, old @climber)
 
-  if @can_flick() and @rope.pivot().hold is :anchor(anchor) {
-    _ = @rope.unclip(anchor, @cliff.anchors[anchor])
-  }
+  if @can_flick() { _ = @rope.flick() }
 }
 
 // The physics proposes a step. If the rope refuses it, the climber stops short.

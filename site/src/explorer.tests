@@ -1,7 +1,8 @@
 import fnv
 import ./coast { cliffs }
 import ./fairness {
-  Watched, distance, expect_fits_row, expect_well_laid_out, nests_out_of_line, watch_warden,
+  Watched, distance, expect_fits_row, expect_no_pinch, expect_well_laid_out, nests_out_of_line,
+  watch_warden,
 }
 
 test par_for {
@@ -34,6 +35,7 @@ test "every uncharted cliff keeps every rule, and the warden does it for three s
     cliff = cliff_numbered(number)
     expect_fits_row(cliff, number / 1000)
     expect_well_laid_out(cliff)
+    expect_no_pinch(cliff)
 
     seen = watch_warden(cliff)
     expect survey.stars(seen.descent) == 3 and seen.margin >= 40.0

@@ -56,6 +56,21 @@ pub fn expect_well_laid_out(cliff: Cliff) {
   expect nests_out_of_line(cliff) > 0
 }
 
+// A flick leans away from a corner that the rope lies exactly against. It couldn't from two at once,
+// on opposite sides of the rope.
+pub fn expect_no_pinch(cliff: Cliff) {
+  for anchor in cliff.anchors {
+    corners = cliff.spurs.flat_map(spur => spur.corners.map(corner => (spur, corner)))
+    for (spur, corner) in corners {
+      if not spur.corners.all(other => side(anchor, corner, other) >= 0) { continue }
+      for (other_spur, other_corner) in corners {
+        if side(anchor, corner, other_corner) != 0 { continue }
+        expect other_spur.corners.any(other => side(anchor, corner, other) > 0)
+      }
+    }
+  }
+}
+
 // How near a straight rope comes to a place on the face, when its end is `out` from the face.
 fn nearest(from: Point, to: Point, out: F64, place: Point) -> F64 {
   (x, y) = (F64(to.x - from.x), F64(to.y - from.y))

@@ -176,6 +176,31 @@ pub fn Rope.unclip(edit self, anchor: Size, at: Point) -> Bool {
   true
 }
 
+// Unclips the anchor that the rope is swinging from. A long rope may lie exactly against a corner,
+// and no step may go over one, so then the climber leans a centimeter away for a moment.
+pub fn Rope.flick(edit self) -> Bool {
+  spec latest = old @pivot()
+  claim if result {
+    latest.hold is :anchor(_) and @fixings() + [latest] == (old self).fixings()
+  } else {
+    identical(self, old self)
+  }
+
+  claim @end == old @end and @is_held_like(old self, some(latest.hold))
+
+  clip = @pivot()
+  :anchor(anchor) = clip.hold else return false
+  for (across, down) in [(0, 0), (1, 0), (-1, 0), (0, 1), (0, -1)] {
+    var trial = self
+    if not trial.move_to(Point { x: @end.x + across, y: @end.y + down }) { continue }
+    if not (trial.unclip(anchor, clip.at) and trial.move_to(@end)) { continue }
+    self = trial
+    return true
+  }
+
+  false
+}
+
 fn Rope.follow(edit self, plan: Plan, to: Point) -> Bool {
   require plan.unwraps < @bends.size
   claim if result { @end == to } else { identical(self, old self) }

@@ -182,3 +182,40 @@ fn undo_clip(edit rope: Rope, edit trail: List<Point>, edit clipped: List<(Point
   trail.truncate(steps)
   expect rope.unclip(clipped.size, anchor)
 }
+
+test "a flick works when the rope lies exactly against a corner, or along an edge" {
+  (anchor, end) = each((at(-100, 400), at(100, 800)), (at(-100, 600), at(300, 600)))
+  var rope = fresh()
+  walk(edit rope, [at(-200, 500)])
+  expect rope.clip(0, anchor)
+  walk(edit rope, [at(-200, 750), end])
+  expect rope.pivot().hold == :anchor(0) and grazes(spurs[0], anchor, end)
+  expect rope.flick() and is_taut(rope) and rope.path().has(at(0, 600)) and rope.end == end
+}
+
+// The rope's path, without any corner that it only touches in passing.
+fn turns_of(rope: Rope) -> List<Point> {
+  var turns = List<Point>()
+  path = rope.path()
+  for i in 1..path.size - 1 {
+    if side(path[i - 1], path[i], path[i + 1]) != 0 { turns.push(path[i]) }
+  }
+
+  turns
+}
+
+test "after any walk, a flick leaves the rope just as if it had never been clipped" {
+  var rope = fresh(), never_clipped = fresh(), rng = random.new(each(0..200))
+  for _ in 0..100 {
+    to = at(rng.between(-10, 10) * 50, rng.between(2, 24) * 50)
+    if not rope.move_to(to) { continue }
+    expect never_clipped.move_to(to)
+    if not rope.is_clipped_to(0) {
+      expect not rope.flick() and rope.clip(0, to)
+    } else if rope.pivot().hold is :spur(..) {
+      expect not rope.flick()
+    } else if rng.chance(0.3) {
+      expect rope.flick() and is_taut(rope) and turns_of(rope) == turns_of(never_clipped)
+    }
+  }
+}
