@@ -1,5 +1,5 @@
 #!/usr/bin/env node
-// Clips from a Dvorak keyboard, in the built site. A page test's keyboard is always QWERTY.
+// Clips and flicks from a Dvorak keyboard, in the built site. A page test's keyboard is always QWERTY.
 import assert from "node:assert/strict"
 import { withPage } from "./chromium.mjs"
 
@@ -18,7 +18,10 @@ async function play() {
   send("keyup", "ArrowDown", "ArrowDown")
 
   const pivots = []
-  for (const [key, code] of [["c", "KeyI"], ["c", "KeyI"], ["i", "KeyI"], ["c", "KeyC"]]) {
+  for (const [key, code] of [
+    ["c", "KeyI"], ["c", "KeyI"], ["i", "KeyI"], ["c", "KeyC"],
+    ["x", "KeyB"], ["q", "KeyX"], ["c", "KeyI"], ["'", "KeyQ"],
+  ]) {
     for (const type of ["keydown", "keyup"]) {
       const time = find(".time dd").textContent
       send(type, key, code)
@@ -31,5 +34,8 @@ async function play() {
 
 await withPage(async page => {
   await page.visit("/")
-  assert.deepEqual(await page.run(play), ["anchor A", "the stake", "the stake", "anchor A"])
+  assert.deepEqual(await page.run(play), [
+    "anchor A", "the stake", "the stake", "anchor A",
+    "anchor A", "the stake", "anchor A", "the stake",
+  ])
 })

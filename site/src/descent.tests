@@ -318,3 +318,20 @@ test "a flick sweeps all that the rope crosses, and flushes a bird only where it
   expect is_swept(descent, 1700, 1150) and is_swept(descent, 1900, 1150)
   expect not is_swept(descent, 2000, 1150)
 }
+
+test "with a flick halfway through the look, Rust Streak is counted at the very same tick" {
+  var left_alone = Descent(cliffs[2])
+  lower_to(edit left_alone, 1620)
+  left_alone.advance(Controls { clip: true })
+  while left_alone.watches[2].look.size < nest.look_ticks / 2 {
+    left_alone.advance(Controls { feed: if left_alone.rope.end.y < 2380 { 1 } else { 0 } })
+  }
+
+  var flicked = copy left_alone
+  flicked.advance(Controls { flick: true })
+  left_alone.advance(Controls {})
+  play(edit flicked, Controls {}, 1)
+  play(edit left_alone, Controls {}, 1)
+  expect left_alone.rope.is_clipped_to(0) and not flicked.rope.is_clipped_to(0)
+  expect flicked.watches[2].is_counted() and flicked.watches[2] == left_alone.watches[2]
+}

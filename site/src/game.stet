@@ -133,8 +133,8 @@ fn tick() {
     input.next_controls()
   }
 
-  // The clock doesn't start until the first move.
-  if @descent.ticks == 0 and controls == Controls {} { return }
+  // The clock doesn't start until the first move, and there's nothing yet to flick.
+  if @descent.ticks == 0 and Controls { ..controls, flick: false } == Controls {} { return }
   (log_size, was_airborne) = (@descent.rope.log.size, @descent.climber.is_airborne())
   @descent.advance(controls)
   if @screen != :title {

@@ -1,7 +1,7 @@
 // Turns keys and fingers into the climber's controls.
 import ./climber { Controls }
 
-pub type Move = left | right | haul | pay_out | kick | clip
+pub type Move = left | right | haul | pay_out | kick | clip | flick
 
 // What each key or finger is holding down, so that two of them can hold the same move.
 var held = Map<Text, Move>()
@@ -9,10 +9,16 @@ var held = Map<Text, Move>()
 // A tap can be over before the next tick, so it's kept until a tick has used it.
 var tapped = Set<Move>()
 
-// The page says that C clips, so the key that types it does, unless its place has another move.
 pub fn move_for(event: KeyEvent) -> Move? {
   by_place = move_at(event.code)
-  if by_place is none and event.key is "c" | "C" { :clip } else { by_place }
+  if by_place is none { move_typed(event.key) } else { by_place }
+}
+
+// The page names these letters, so the keys that type them work, unless their places have moves.
+table move_typed(key: Str) -> Move? {
+  "c" or "C" => :clip
+  "q" or "Q" => :flick
+  else => none
 }
 
 // Keys go by where they are, so that W, A, S and D are together on any keyboard.
@@ -23,6 +29,7 @@ table move_at(code: Str) -> Move? {
   "ArrowDown" or "KeyS"  => :pay_out
   "Space"                => :kick
   "KeyC" or "KeyE"       => :clip
+  "KeyQ" => :flick
   else                   => none
 }
 
@@ -48,13 +55,14 @@ fn axis(backward: Move, forward: Move) -> climber.Axis {
   if is_on(forward) == is_on(backward) { 0 } else if is_on(forward) { 1 } else { -1 }
 }
 
-// The controls for one tick. A held clip key acts once, or it would clip and unclip by turns.
+// The controls for one tick. A held clip or flick acts once, or it would go on undoing clips.
 pub fn next_controls() -> Controls {
   controls = Controls {
     run: axis(:left, :right),
     feed: axis(:haul, :pay_out),
     kick: is_on(:kick),
     clip: @tapped.has(:clip),
+    flick: @tapped.has(:flick),
   }
 
   if @tapped.size > 0 { @tapped = Set() }

@@ -1,9 +1,9 @@
 import ./input { Move }
 
-test "on any layout, six places keep their moves, and elsewhere only the key that types C clips" {
+test "on any layout, seven places keep their moves, and elsewhere only C clips and only Q flicks" {
   places: List<(Text, Move)> = [
     ("KeyW", :haul), ("KeyA", :left), ("KeyS", :pay_out), ("KeyD", :right), ("KeyE", :clip),
-    ("KeyC", :clip),
+    ("KeyC", :clip), ("KeyQ", :flick),
   ]
 
   var codes: List<Text> = ["Semicolon", "Comma", "Digit1"]
@@ -21,6 +21,8 @@ test "on any layout, six places keep their moves, and elsewhere only the key tha
         expect move == place.1
       } else if key.lower_ascii() == "c" {
         expect move == :clip
+      } else if key.lower_ascii() == "q" {
+        expect move == :flick
       } else {
         expect move is none
       }
