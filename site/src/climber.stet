@@ -36,7 +36,13 @@ const shortest_rope = 110.0
 pub type Axis = Int where -1 <= it <= 1
 
 // `run` is 1 for right, and `feed` is 1 to pay out rope or -1 to haul it in.
-pub data Controls { run: Axis = 0, feed: Axis = 0, kick: Bool = false, clip: Bool = false, flick: Bool = false }
+pub data Controls {
+  run: Axis = 0,
+  feed: Axis = 0,
+  kick: Bool = false,
+  clip: Bool = false,
+  flick: Bool = false,
+}
 
 pub data Climber { at: Vector, velocity: Vector = Vector {}, out: F64 = 0.0, out_speed: F64 = 0.0 }
 

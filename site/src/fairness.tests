@@ -56,8 +56,8 @@ pub fn expect_well_laid_out(cliff: Cliff) {
   expect nests_out_of_line(cliff) > 0
 }
 
-// A flick leans away from a corner that the rope lies exactly against. It couldn't from two at once,
-// on opposite sides of the rope.
+// A flick leans away from a corner that the rope lies exactly against. It couldn't from two at
+// once, on opposite sides of the rope.
 pub fn expect_no_pinch(cliff: Cliff) {
   for anchor in cliff.anchors {
     corners = cliff.spurs.flat_map(spur => spur.corners.map(corner => (spur, corner)))

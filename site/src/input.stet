@@ -18,7 +18,7 @@ pub fn move_for(event: KeyEvent) -> Move? {
 table move_typed(key: Str) -> Move? {
   "c" or "C" => :clip
   "q" or "Q" => :flick
-  else => none
+  else       => none
 }
 
 // Keys go by where they are, so that W, A, S and D are together on any keyboard.
@@ -29,7 +29,7 @@ table move_at(code: Str) -> Move? {
   "ArrowDown" or "KeyS"  => :pay_out
   "Space"                => :kick
   "KeyC" or "KeyE"       => :clip
-  "KeyQ" => :flick
+  "KeyQ"                 => :flick
   else                   => none
 }
 
