@@ -64,6 +64,10 @@ view Climbing() {
       <button class="primary" on.click={game.restart()}>"My turn"</button>
     </p>
   } else {
-    <Pad offer={game.descent.offer()} has_anchors={game.descent.cliff.anchors.size > 0}/>
+    <Pad
+      offer={game.descent.offer()}
+      can_flick={game.screen == :climbing and game.descent.can_flick()}
+      has_anchors={game.descent.cliff.anchors.size > 0}
+    />
   }
 }

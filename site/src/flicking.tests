@@ -1,6 +1,8 @@
 // Flicking the rope out of a clip, as it's done on the page.
-import test_tabs { BrowserTab, becomes_true, css, wait }
-import ./playing { hold, lower_to, open_game, points_of, reach_boat, rope_end }
+import test_tabs { BrowserTab, becomes_true, css, open_blank_tab, wait }
+import ./playing {
+  cliff_button, hold, lower_to, open_game, points_of, reach_boat, rope_end, type_number, open_title,
+}
 
 with test_tabs
 
@@ -11,6 +13,10 @@ fn press(tab: BrowserTab, keys: [Str]) {
 }
 
 fn caption(tab: BrowserTab) -> Text { tab.texts(css(".overview p")).join("") }
+
+fn looks_ready(tab: BrowserTab, button: Str) -> Bool {
+  (tab.attribute(button, "class") else "").words().list().has("ready")
+}
 
 // Goes straight down Iron Wall, clips anchor A, and stops this far down.
 fn below_anchor_a(y: Int) -> BrowserTab {
@@ -30,10 +36,12 @@ fn story_at_the_boat(tab: BrowserTab) -> Text {
 test "Q takes the rope out of a clip that C can't reach, and leaves the climber in place" {
   tab = below_anchor_a(2600)
   end = rope_end(tab)
+  expect looks_ready(tab, "Flick") and not looks_ready(tab, "Clip")
   press(tab, [each("c", "e")])
   expect caption(tab) == "Swinging from anchor A"
   press(tab, ["q"])
   expect caption(tab) == "Swinging from the stake" and tab.count(css(".clipped")) == 0
+  expect not looks_ready(tab, "Flick")
   for rope in [".rope", ".overview .line"] { expect points_of(tab, rope) == [(1500, 0), end] }
   expect story_at_the_boat(tab) == "The rope clipped to anchor A, unclipped from anchor A."
 }
@@ -69,12 +77,13 @@ fn is_airborne(tab: BrowserTab) -> Bool {
 test "Q does nothing in the air, and isn't kept for the landing" {
   tab = below_anchor_a(2600)
   press(tab, ["space"])
-  expect is_airborne(tab)
+  expect is_airborne(tab) and not looks_ready(tab, "Flick")
   tab.key_down("q")
   wait(2s)
   tab.key_repeat("q")
   wait(500ms)
   expect not is_airborne(tab) and caption(tab) == "Swinging from anchor A"
+  expect looks_ready(tab, "Flick")
   tab.key_up("q")
   press(tab, ["q"])
   expect caption(tab) == "Swinging from the stake"
@@ -95,6 +104,7 @@ fn findings_after(keys: [Str]) -> List<Text> {
 }
 
 test "a flick halfway through a look doesn't put off the count" {
+  set_time_limit(120s)
   findings = findings_after(["q"])
   expect findings[2].starts_with("6 eggs, counted at") and findings == findings_after([])
 }
@@ -119,12 +129,13 @@ test "Q doesn't start the clock" {
 test "Q does nothing during a pause, or after it" {
   tab = below_anchor_a(2600)
   tab.click("Pause")
+  expect tab.count(css(".flick")) == 1 and tab.count(css(".flick.ready")) == 0
   press(tab, ["q"])
   tab.key_down("q")
   tab.click("Carry on")
   tab.key_repeat("q")
   wait(500ms)
-  expect caption(tab) == "Swinging from anchor A"
+  expect caption(tab) == "Swinging from anchor A" and looks_ready(tab, "Flick")
 }
 
 // The warden's survey, with these keys pressed once anchor A is clipped, and again at the boat.
@@ -157,4 +168,75 @@ test "with C in the same tick, Q is ignored" {
   press(tab, keys)
   wait(1s)
   expect caption(tab) == "Swinging from anchor A"
+}
+
+test "Flick is unready while the rope is on a spur below the clip, and ready once it's off" {
+  tab = open_game("The Minster")
+  lower_to(tab, 2780)
+  tab.key_down("right")
+  expect becomes_true(5s, () => tab.count(css(".within-reach")) == 1)
+  press(tab, ["c"])
+  tab.key_up("right")
+  lower_to(tab, 4200)
+  tab.key_down("right")
+  expect becomes_true(10s, () => caption(tab) == "Swinging from the Bishop")
+  press(tab, ["q"])
+  expect tab.count(css(".clipped")) == 1 and not looks_ready(tab, "Flick")
+  tab.key_up("right")
+  hold(tab, "left", 1s)
+  expect tab.count(css(".clipped")) == 1 and looks_ready(tab, "Flick")
+  press(tab, ["q"])
+  expect tab.count(css(".clipped")) == 0
+}
+
+test "only a cliff with anchors has a Flick button" {
+  expect open_game("Iron Wall").is_visible("Flick")
+  expect not open_game("Thrift Head").is_visible("Flick")
+  tab = open_title()
+  type_number(tab, "1000")
+  expect tab.is_visible("Kick") and not tab.is_visible("Flick")
+}
+
+fn expect_flick_fits(tab: BrowserTab, width: Int, height: Int) {
+  (flick, clip) = (tab.bounding_box("Flick"), tab.bounding_box(css(".clip")))
+  expect flick.y == clip.y and 0.0 < flick.x - (clip.x + clip.width) < 10.0
+  for other in ["Run left", "Run right", "Pay out", "Haul in", "Kick", css(".tools")] {
+    expect not flick.overlaps(tab.bounding_box(other))
+  }
+
+  for box in [flick, tab.bounding_box("Run left")] {
+    expect 0.0 <= box.x and box.x + box.width <= F64(width)
+    expect 0.0 <= box.y and box.y + box.height <= F64(height)
+  }
+}
+
+test "on a phone, Flick is beside Clip, and a tap on it does what Q does" {
+  set_time_limit(120s)
+  (width, height) = each((390, 800), (844, 390))
+  tab = open_blank_tab()
+  tab.add_touch_screen()
+  tab.resize(width, height)
+  tab.visit("/")
+  tab.set_frame_rate(10)
+  tab.tap(cliff_button("Iron Wall"))
+  expect_flick_fits(tab, width, height)
+
+  hold(tab, "down", 5500ms)
+  tab.tap("Clip")
+  hold(tab, "down", 3700ms)
+  wait(500ms)
+  expect 2550 < rope_end(tab).1 < 2650 and looks_ready(tab, "Flick")
+  tab.tap("Flick")
+  expect story_at_the_boat(tab) == "The rope clipped to anchor A, unclipped from anchor A."
+}
+
+test "in the narrowest window that has the buttons in a row, they all fit" {
+  set_time_limit(120s)
+  tab = open_game("Iron Wall")
+  tab.resize(704, 600)
+  tab.set_frame_rate(10)
+  hold(tab, "down", 5500ms)
+  press(tab, ["c"])
+  expect tab.is_visible("Unclip")
+  expect_flick_fits(tab, 704, 600)
 }

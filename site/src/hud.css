@@ -44,7 +44,7 @@ dd { margin: 0; font-weight: 700; font-variant-numeric: tabular-nums; white-spac
 }
 
 .control:not(.ready) { opacity: .55 }
-.control.clip.ready { background: var(--anchor); color: var(--ink) }
+.control.clip.ready, .control.flick.ready { background: var(--anchor); color: var(--ink) }
 .control.down { background: var(--rope) }
 .cap { min-width: 1.6rem; padding: .1rem .4rem; border-radius: .3rem; background: var(--paper); color: var(--ink); font-weight: 700; text-align: center }
 .symbol { display: none }
@@ -59,9 +59,14 @@ dd { margin: 0; font-weight: 700; font-variant-numeric: tabular-nums; white-spac
   h1 { max-width: max(9rem, 29vw - 2.8rem) }
 }
 
+/* This keeps all seven buttons in one row. */
+@media (width < 48rem) {
+  .control { gap: .25rem; padding-right: .45rem }
+}
+
 /* Running goes under the left thumb, and the rope under the right. */
 @media (pointer: coarse), (width < 44rem) {
-  .pad { display: grid; grid-template: "clip . . . haul" 3.5rem "left right . kick pay" 3.5rem / 4rem 4rem 1fr 4rem 4rem }
+  .pad { display: grid; grid-template: "clip flick . . haul" 3.5rem "left right . kick pay" 3.5rem / 4rem 4rem 1fr 4rem 4rem }
   .control { flex-direction: column; gap: 0; padding: 0; font-size: .7rem }
   .cap { display: none }
   .symbol { display: block; font-size: 1.3rem; line-height: 1.1 }
@@ -71,6 +76,7 @@ dd { margin: 0; font-weight: 700; font-variant-numeric: tabular-nums; white-spac
   .haul { grid-area: haul }
   .kick { grid-area: kick }
   .clip { grid-area: clip }
+  .flick { grid-area: flick }
   .overview { width: 15dvh }
   .overview p { display: none }
 }

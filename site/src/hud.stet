@@ -29,7 +29,7 @@ pub view Hud(descent: Descent, children: view()) {
 }
 
 // These are buttons for a finger, and also tell anyone with a keyboard which keys to press.
-pub view Pad(offer: Offer?, has_anchors: Bool) {
+pub view Pad(offer: Offer?, can_flick: Bool, has_anchors: Bool) {
   <div class="pad" role="group" aria-label="Controls">
     <Control move={:left} label="Run left" key_name="←"><Icon name={icons.arrow_left}/></Control>
     <Control move={:right} label="Run right" key_name="→"><Icon name={icons.arrow_right}/></Control>
@@ -44,6 +44,9 @@ pub view Pad(offer: Offer?, has_anchors: Bool) {
         is_ready={offer is not none}
       >
         <Icon name={icons.link}/>
+      </Control>
+      <Control move={:flick} label="Flick" key_name="Q" is_ready={can_flick}>
+        <Icon name={icons.unlink}/>
       </Control>
     }
   </div>
