@@ -102,8 +102,8 @@ Where the brief was silent, these were decided:
   be counted. A flushed bird doesn't come back.
 - You can reach an anchor from 1.7 m, counting height off the face. A clip holds everything above it.
   Only the latest clip can be undone, and only once the rope is off any spur that it caught on since.
-- A clip takes no tick of its own, so one tick can have both a clip and a step. What the rope crosses
-  both ways within one tick isn't recorded.
+- A clip or a flick takes no tick of its own, so one tick can have both that and a step. What the rope
+  crosses both ways within one tick isn't recorded.
 - Hauling in takes you back up round any spur, and stops about a meter from the latest clip or the
   stake. Paying out can leave you standing on top of a spur, until you run off it.
 - R and "Watch the warden" end a descent without asking, since a quick retry matters in a race against
@@ -125,18 +125,22 @@ Where the brief was silent, these were decided:
 The rules work in whole centimeters, 120 times a second. These hold at every one of those ticks of a
 descent, on any cliff and with any controls. They say nothing of the moments between two ticks.
 
-- **The rope never passes through a spur.** No point of it is inside one, and after any move, clip or
-  unclip it has gone round each spur as many times as the climber has, and the same way. This is
+- **The rope never passes through a spur.** No point of it is inside one, and after any move, clip, unclip
+  or flick it has gone round each spur as many times as the climber has, and the same way. This is
   checked on every change, and one that fails is refused. What's proved is that the check can't be
   skipped, and that it's enough. That takes a spur to be convex, with its corners clockwise round its
   center, which is only tested, for every cliff. (`spur.stet`, `rope.stet`, `descent.stet`)
 - **The rope unwraps in exactly the reverse order that it wrapped.** It's one rope for the whole
   descent, its log is only added to, and whatever it comes off is the latest thing that it's still
   on. That it does come off when it should is only tested. (`rope.stet`, `descent.stet`)
-- **A clip holds everything above it.** The clips change only when the player asks, by one anchor
-  that's within 1.7 m, and only the latest is ever undone. The first anchor within reach is always
-  offered, unless it's clipped and the rope is held further down. That the rope then takes the clip is
-  only tested. (`rope.stet`, `descent.stet`)
+- **A clip holds everything above it.** The clips change only when the player asks, by one anchor,
+  and only the latest is ever undone. Except in a flick, that anchor is within 1.7 m. The first anchor
+  within reach is always offered, unless it's clipped and the rope is held further down. That the rope
+  then takes the clip is only tested. (`rope.stet`, `descent.stet`)
+- **A flick undoes the latest clip and no other, and only when it's asked for.** It does so only with
+  the climber on the rock and swinging from that anchor, and never in a tick that has a C. It leaves
+  the climber in place, before that tick's step. That the rope then does come out, and that one press
+  asks just once, are only tested. (`rope.stet`, `descent.stet`)
 - **A nest counts once, after a steady look from outside its alarm distance.** It counts exactly when
   one look has lasted 150 ticks, and the count never changes afterward. A look starts over whenever
   the climber leaves the rock or the white ring, or strays more than 60 cm from where it began. The
@@ -164,6 +168,11 @@ descent, on any cliff and with any controls. They say nothing of the moments bet
 
 - That the rope catches on the right corners, stays taut and comes free again. In random walks, a step
   or a clip is refused only where it meets rock, and in random play neither is ever refused.
+- That a flick works whenever its button looks ready, and leaves the rope as if it had never been
+  clipped. That's tried in random walks and random play, and with the rope exactly against a corner.
+  It would fail with the rope pinched exactly between two spurs, so every cliff is checked for that.
+- That a descent with no flick is unchanged. A test holds a fingerprint of 36 descents from before
+  there were flicks.
 - How the climber moves, which is worked out in floats. The claims would let the climber be stuck, so
   tests check that after random play there's a way back up and a way down to the boat, and that
   hauling in stops about a meter short.
