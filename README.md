@@ -122,47 +122,57 @@ Where the brief was silent, these were decided:
 
 ### Proved
 
-The rules work in whole centimeters, 120 times a second. These hold at every one of those ticks of a
-descent, on any cliff and with any controls. They say nothing of the moments between two ticks.
+The game works in whole centimeters, and moves in ticks, 120 a second. The rules below hold at every
+tick, on any cliff and with any controls. The proofs share three gaps:
 
-- **The rope never passes through a spur.** No point of it is inside one, and after any move, clip, unclip
-  or flick it has gone round each spur as many times as the climber has, and the same way. This is
-  checked on every change, and one that fails is refused. What's proved is that the check can't be
-  skipped, and that it's enough. That takes a spur to be convex, with its corners clockwise round its
-  center, which is only tested, for every cliff. (`spur.stet`, `rope.stet`, `descent.stet`)
-- **The rope unwraps in exactly the reverse order that it wrapped.** It's one rope for the whole
-  descent, its log is only added to, and whatever it comes off is the latest thing that it's still
-  on. That it does come off when it should is only tested. (`rope.stet`, `descent.stet`)
-- **A clip holds everything above it.** The clips change only when the player asks, by one anchor,
-  and only the latest is ever undone. Except in a flick, that anchor is within 1.7 m. The first anchor
-  within reach is always offered, unless it's clipped and the rope is held further down. That the rope
-  then takes the clip is only tested. (`rope.stet`, `descent.stet`)
-- **A flick undoes the latest clip and no other, and only when it's asked for.** It does so only with
-  the climber on the rock and swinging from that anchor, and never in a tick that has a C. It leaves
-  the climber in place, before that tick's step. That the rope then does come out, and that one press
-  asks just once, are only tested. (`rope.stet`, `descent.stet`)
-- **A nest counts once, after a steady look from outside its alarm distance.** It counts exactly when
-  one look has lasted 150 ticks, and the count never changes afterward. A look starts over whenever
-  the climber leaves the rock or the white ring, or strays more than 60 cm from where it began. The
-  claims take the look's length, sway and range from the code, so tests pin those three numbers.
-  (`nest.stet`, `descent.stet`)
-- **A bird flushes when, and only when, the climber or some point of the rope is within its alarm
-  distance,** and it never comes back. It's told the climber's own place, to the nearest centimeter,
-  and height, rounded up. That height is never over 3.52 m. (`nest.stet`, `geometry.stet`,
-  `climber.stet`, `descent.stet`)
+- They say nothing of the moments between two ticks. So a flick, which moves the rope all at once, can
+  take it right over a nest without flushing the bird.
+- They don't say that the climber or the rope ever moves. That a step, a clip or a flick works, and
+  that the rope comes off a spur when it should, are only tested.
+- They stop short of the page. Reading your keys and the date, all that's drawn or told, and saving
+  your survey under the cliff that you played are only tested.
+
+The rope:
+
+- **It never passes through a spur.** No point of it is inside one, and it has gone round each spur as
+  many times as the climber has, and the same way. This is checked on every move, clip, unclip and
+  flick, and one that would break it is refused. The proof takes each spur to be convex, with its
+  corners clockwise round its center, which is only tested. (`spur.stet`, `rope.stet`, `descent.stet`)
+- **It unwraps in exactly the reverse order that it wrapped.** Whatever it comes off is the latest
+  thing that it's still on. (`rope.stet`, `descent.stet`)
+- **A clip holds everything above it.** Clips change only when you ask, one at a time, and only the
+  latest is ever undone. Except in a flick, the anchor must be within 1.7 m. The first anchor within
+  reach is always offered, unless it's clipped and the rope has since caught on something else or been
+  clipped again. (`rope.stet`, `descent.stet`)
+- **A flick undoes your latest clip and no other, and only when you ask.** You must be on the rock and
+  swinging from that anchor, with no C in the same tick. Freeing the rope doesn't move you, but that
+  you then move just as usual is only tested. (`rope.stet`, `descent.stet`)
 - **The swept area is all that lay between the rope at one tick and the next, and nothing else,** even
-  in the air or at a clip. It's measured along the middle of each whole 10 cm strip from the top to the
-  sea, with its edges right to a centimeter. Its size counts each part once, to the nearest square
-  meter. The proof stops at the stored strips, and drawing them is only tested. (`outline.stet`,
-  `sweep.stet`, `descent.stet`)
-- Stars are given as described above. The logbook takes a survey exactly when it has a star, and beats
-  that cliff's best on stars or else on time. (`survey.stet`, `logbook.stet`)
-- **Entering one cliff's survey in the logbook never changes another's best,** or gives it one. That
-  the game enters it under the cliff that was played is only tested. (`logbook.stet`, `place.stet`)
+  in the air. It's measured in level strips 10 cm high, along the middle of each, to a centimeter. The
+  total counts each part once, and is rounded to a square meter. (`outline.stet`, `sweep.stet`,
+  `descent.stet`)
+
+The nests:
+
+- **A nest counts once, after a steady look from outside its alarm distance.** It counts just when one
+  look has lasted 1.25 s, and then stays counted. A look starts over whenever you leave the rock or the
+  white ring, or stray more than 60 cm from where it began. Only tests check that the code has
+  the right figures for the time, the 60 cm and the ring's width. (`nest.stet`, `descent.stet`)
+- **A bird flushes when, and only when, you or some point of the rope is within its alarm distance,**
+  and it never comes back. Your place is taken to the nearest centimeter. Your height off the face is
+  rounded up, and is never over 3.52 m. (`nest.stet`, `geometry.stet`, `climber.stet`, `descent.stet`)
+
+The stars and your bests:
+
+- Stars are given as "How to play" says. (`survey.stet`)
+- **A survey of one cliff never changes another's best,** or gives it one. (`logbook.stet`,
+  `place.stet`)
+- A cliff keeps the most stars that you've earned on it. With the same stars, the faster time is kept.
+  That comparison is proved, but that the game goes by it is not. (`logbook.stet`)
 - The starred list has just the uncharted cliffs that have a star, in order. A grade offers its lowest
-  number that has none, or else its first. The next number and each date's number are as described
-  above, and so is the par for a given time. Finding your date and timing the warden are only tested.
-  (`logbook.stet`, `uncharted.stet`, `explorer.stet`)
+  number that has none, or else its first. (`logbook.stet`)
+- Each date's cliff, the next cliff and par are worked out as "The uncharted coast" says. Timing the
+  warden for par is only tested. (`uncharted.stet`, `explorer.stet`)
 
 ### Only tested
 
@@ -175,7 +185,7 @@ descent, on any cliff and with any controls. They say nothing of the moments bet
   there were flicks.
 - How the climber moves, which is worked out in floats. The claims would let the climber be stuck, so
   tests check that after random play there's a way back up and a way down to the boat, and that
-  hauling in stops about a meter short.
+  hauling in stops about a meter short. They miss some spurs where hauling in stalls (see REVIEWS.md).
 - That every cliff can be done for three stars, as the warden does with a player's controls, and that
   no two anchors are within reach at once.
 - The rules of the uncharted cliffs. Before you're given one, the warden goes down it by the game's own
