@@ -65,3 +65,69 @@ in Chromium. Phones were emulated.
 - **Two slips, planted in a copy,** passed the proofs of their files. In one, a flick also kicks. In the
   other, `Logbook.enter_on` drops a faster time with the same stars, and the logbook's tests pass too.
   The committed game has neither.
+
+## 9 January 2027, a second look, at 1d0d310
+
+I found three more bugs, all in the controls, and no break of SPEC.md's three rules. They were seen in
+the built page, in headless Chromium. Fingers were emulated, so try bugs 2 and 3 on a real phone too.
+The code hasn't changed since the review above, so its two bugs are still open.
+
+### Bugs
+
+**1. After Back and then Forward, a key is stuck down, and the climber goes on alone.**
+
+- Input: open `?cliff=2417` from another page. Hold ↓, and half a second later click the mouse's Back
+  button. Let go of ↓, and then go Forward.
+- Right answer: the climber stays put, since no key is down. Leaving for another tab in the same way
+  pauses the game and lets go of the key.
+- What it did: the descent came back unpaused, with "Pay out" lit. With nothing pressed, the climber
+  flushed a bird within 3 s, and went on to the boat. Holding ↑ only held the climber still, and
+  pressing ↓ again cured it. It happened in every try.
+- If no key was held, the descent still comes back unpaused, with its clock running.
+
+**2. "Pause", "Start again" and "Mute" ignore a tap while a thumb is on a control.**
+
+- Input: on a touch screen 390 by 800, or 844 by 390, open `?cliff=3417`. Hold "Pay out" with one
+  thumb, and tap "Pause" with the other.
+- Right answer: the game pauses, as it does for P while ↓ is held. It's played with two thumbs, and
+  the same tap on "Kick" works.
+- What it did: nothing, then or when the first thumb was lifted. The climber went on down, and the
+  clock ran. "Start again" and "Mute" did nothing either.
+
+**3. A thumb that misses its button and slides a little stops the other thumb from working.**
+
+- Input: on the same screens, put the left thumb 25 px to the right of "Run right", and slide it 20 px
+  up. Keep it there, and hold "Pay out" with the right thumb.
+- Right answer: the rope pays out, as it does if the left thumb slides only 10 px. A descent has
+  nothing to scroll.
+- What it did: "Pay out" didn't light, and the climber didn't move, even after the left thumb was
+  lifted. It worked once it was let go and pressed again.
+
+The earlier bug 2 also happens on wider phones, with larger text. With the browser's font size at
+20 px in place of 16, "Pause" runs from 392 to 447 px, so none of it shows at 360 or 390 px wide. At
+24 px, "Start again" is off those screens too.
+
+### For the owner to decide
+
+1. **Should a nest count while you wait at the start?** On 18 uncharted cliffs, such as 2904, 2644 and
+   1061, you begin inside a white ring. On 2904, standing there for 5 s counts nothing, since the clock
+   hasn't started. Press C, which doesn't move you, and it counts.
+2. **Should the survey's buttons take most of a small phone on its side?** At 640 by 300, on an uncharted
+   cliff, they cover 173 of the survey's 282 px. So under a third of the map can be seen at once.
+3. **What should R do on Colemak?** Its R is in the place of S. While you climb it pays out, as README.md
+   says, so no key starts again. In a pause the same key throws the descent away without asking.
+4. **Should the number pad's arrows work?** With Num Lock off, its ↓ does nothing.
+
+### What I tried
+
+- **How the climber moves.** I played 3,750 roaming descents over all 3,005 cliffs, outside the browser,
+  and looked for jumps, and for places where paying out stops. The climber never moved over 18 cm in a
+  tick. Paying out stopped only on top of a spur, as README.md allows, and running always got off it.
+- **The focus.** The keys still worked after clicks on the rock, a pause's backdrop, the map, a message's
+  × and "My turn". A survey stayed up when the browser asked to close it in its first second.
+- **Saved bests.** A page that came back by Back showed the bests saved meanwhile, and a slower survey
+  there lost none. With storage blocked, the game played, and said that it couldn't save.
+- **Long use.** An hour of the title, 300 restarts, Tab through 400 starred cliffs, and scrolling all
+  3,000 gave no error, and no missing row.
+- **Settings.** I tried dark mode, forced colors, reduced motion, a change of time zone with the page
+  open, and three font sizes on eleven screens.
