@@ -7,6 +7,7 @@ import ./fairness { expect_no_pinch }
 import ./geometry { is_within, side }
 import ./helpers { is_taut, wardens_descent }
 import ./nest { ticks_per_second }
+import ./news
 import ./survey
 import ./warden { Warden }
 
@@ -226,3 +227,39 @@ test "in wild play, a flick works just when it's ready, and leaves the rope taut
 }
 
 fn clips_of(descent: Descent) -> Int { descent.rope.bends.count(bend => bend.hold is :anchor(_)) }
+
+fn hold(edit descent: Descent, controls: Controls, time: Duration) {
+  for _ in 0..time.ms() * ticks_per_second / 1000 { descent.advance(controls) }
+}
+
+// What the survey says of each bird that has flushed.
+fn disturbances(descent: Descent) -> List<Text> {
+  descent.watches.filter_map(watch => "{watch.nest.name}: {try survey.disturbance(watch)}")
+}
+
+test "on 2166, a flick across Moss Pocket flushes its bird, and costs two stars" {
+  var unflicked = Descent(cliff_numbered(2166)), warden = Warden()
+  while unflicked.counted() < 5 { unflicked.advance(warden.decide(unflicked)) }
+  hold(edit unflicked, Controls { run: -1 }, 4s)
+  expect unflicked.rope.end == at(637, 4207) and unflicked.rope.pivot().hold == :anchor(1)
+
+  var flicked = copy unflicked
+  flicked.advance(Controls { flick: true })
+  expect news.latest(flicked, unflicked.rope.log.size, false).filter(item => item is :flushed(_))
+    == [:flushed("Your rope flushed the bird at Moss Pocket.")]
+
+  hold(edit flicked, Controls { feed: 1 }, 20s)
+  hold(edit unflicked, Controls { feed: 1 }, 20s)
+  expect flicked.is_over() and survey.stars(flicked) == 1
+  expect disturbances(flicked) == ["Moss Pocket: Flushed by the rope at 27.7 s"]
+  expect unflicked.is_over() and survey.stars(unflicked) == 3
+}
+
+test "on 2507, a flick flushes the bird that the rope crosses, and the one where it comes to lie" {
+  var descent = Descent(cliff_numbered(2507)), warden = Warden()
+  for _ in 0..2500 { descent.advance(warden.decide(descent)) }
+  expect descent.rope.end == at(2070, 3965)
+  descent.advance(Controls { flick: true })
+  expect disturbances(descent).sorted()
+    == ["The Loft: Flushed by the rope at 20.9 s", "The Scullery: Flushed by the rope at 20.9 s"]
+}

@@ -43,6 +43,7 @@ test "Q takes the rope out of a clip that C can't reach, and leaves the climber 
   expect caption(tab) == "Swinging from the stake" and tab.count(css(".clipped")) == 0
   expect not looks_ready(tab, "Flick")
   for rope in [".rope", ".overview .line"] { expect points_of(tab, rope) == [(1500, 0), end] }
+  expect tab.texts(css(".tally dd"))[1] == "0"
   expect story_at_the_boat(tab) == "The rope clipped to anchor A, unclipped from anchor A."
 }
 
