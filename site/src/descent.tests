@@ -1,8 +1,12 @@
+import random { Rng }
 import ./coast { cliffs }
+import ./explorer { cliff_numbered }
+import ./fairness { nearest }
 import ./helpers { at, block, is_taut }
 import ./nest { Alarm, Nest, ticks_per_second }
 import ./spur { Spur }
 import ./survey
+import ./warden { Warden }
 
 const wall = Cliff {
   name: "Test Wall",
@@ -334,4 +338,87 @@ test "with a flick halfway through the look, Rust Streak is counted at the very 
   play(edit left_alone, Controls {}, 1)
   expect left_alone.rope.is_clipped_to(0) and not flicked.rope.is_clipped_to(0)
   expect flicked.watches[2].is_counted() and flicked.watches[2] == left_alone.watches[2]
+}
+
+// The same descent a tick later, with birds strewn over the whole face.
+fn among_birds(descent: Descent, edit rng: Rng) -> Descent {
+  nests = List.filled_by(300, _ => Nest {
+    name: "",
+    at: at(rng.below(3000), rng.below(descent.rope.end.y + 500)),
+    alarm: rng.between(100, 200),
+    brood: :eggs(3),
+  })
+
+  watches = nests.map(nest => Watch(nest))
+  var crowded = Descent { ..descent, cliff: Cliff { ..descent.cliff, nests }, watches }
+  crowded.advance(Controls {})
+  crowded
+}
+
+// A flick in slow motion, as the rope's path at each moment. The bend that the clip made slides
+// down the rope to the climber.
+fn slow_flick(rope: Rope) -> List<List<Point>> {
+  (clip, above) = (rope.pivot().at, rope.bends[..rope.bends.size - 1])
+  List.filled_by(41, moment => {
+    share = F64(moment) / 40.0
+    slid = (Vector.of(clip) * (1.0 - share) + Vector.of(rope.end) * share).rounded()
+    plan = wrapping.plan(rope.spurs, above, clip, slid)
+    (above[..above.size - plan.unwraps] + plan.wraps).map(bend => bend.at) + [slid, rope.end]
+  })
+}
+
+// How far all of these paths stay beyond a nest's alarm distance.
+fn margin(paths: [List<Point>], nest: Nest) -> F64 {
+  var least = 1e9
+  for path in paths {
+    for i in 1..path.size {
+      least = min(least, nearest(path[i - 1], path[i], 0.0, nest.at))
+    }
+  }
+
+  least - F64(nest.alarm)
+}
+
+// Flicks with these other controls, and gives the number of red rings that the rope went right
+// over.
+fn expect_fair_flick(before: Descent, controls: Controls) -> Int {
+  var flicked = copy before, jumped = 0
+  flicked.advance(Controls { ..controls, flick: true })
+  paths = slow_flick(before.rope)
+  for i, watch in flicked.watches {
+    if before.watches[i].flush is not none { continue }
+    if margin(paths, watch.nest) <= 0.0 {
+      expect watch.flush == nest.Flush { tick: flicked.ticks, culprit: :rope }
+      if margin([flicked.rope.path()], watch.nest) > 0.0 { jumped += 1 }
+    } else if margin([flicked.rope.path()], watch.nest) > 0.0 {
+      expect watch.flush is none
+    }
+  }
+
+  jumped
+}
+
+test "in wild play, a flick flushes just the birds that the rope comes too near on its way across" {
+  set_time_limit(120s)
+  cliff = each(cliffs[2], cliffs[4], cliff_numbered(2166), cliff_numbered(3000))
+  var rng = random.new(1), jumped = 0
+  for _ in 0..4 {
+    var descent = Descent(cliff), warden = Warden(), wild = Controls { feed: 1 }
+    while descent.rope.end.y < cliff.depth - 50 and descent.ticks < 40 * ticks_per_second {
+      if rng.chance(0.005) {
+        wild = Controls { run: rng.between(-1, 1), feed: rng.between(0, 1) }
+      }
+
+      is_clipped = descent.rope.bends.any(bend => bend.hold is :anchor(_))
+      descent.advance(if is_clipped { wild } else { warden.decide(descent) })
+      if descent.ticks % 60 != 0 or not descent.can_flick() { continue }
+
+      crowded = among_birds(descent, edit rng)
+      if crowded.can_flick() {
+        jumped += expect_fair_flick(crowded, Controls { ..wild, kick: rng.chance(0.3) })
+      }
+    }
+  }
+
+  expect jumped > 0
 }
