@@ -49,8 +49,9 @@ And these are its other rules:
   E comes in the same tick, the flick is ignored, even with no anchor in reach.
 - The freed rope pulls taut at once, so it may come off spurs above the anchor, or catch on others. If
   that leaves you too far from plumb, you slip as usual.
-- All that the rope crosses counts as swept. A bird flushes if the rope comes to lie within its alarm
-  distance, but not if the rope jumps right over its red ring, since birds are judged only at ticks.
+- All that the rope crosses counts as swept. A bird flushes at that tick, by the rope, if the rope
+  crosses its red ring or comes to lie in it. That's judged on the face, even if you kick in the same
+  tick.
 
 ## The uncharted coast
 
@@ -125,8 +126,7 @@ Where the brief was silent, these were decided:
 The game works in whole centimeters, and moves in ticks, 120 a second. The rules below hold at every
 tick, on any cliff and with any controls. The proofs share three gaps:
 
-- They say nothing of the moments between two ticks. So a flick, which moves the rope all at once, can
-  take it right over a nest without flushing the bird.
+- They say nothing of the moments between two ticks, apart from the rope's way across in a flick.
 - They don't say that the climber or the rope ever moves. That a step, a clip or a flick works, and
   that the rope comes off a spur when it should, are only tested.
 - They stop short of the page. Reading your keys and the date, all that's drawn or told, and saving
@@ -161,6 +161,10 @@ The nests:
 - **A bird flushes when, and only when, you or some point of the rope is within its alarm distance,**
   and it never comes back. Your place is taken to the nearest centimeter. Your height off the face is
   rounded up, and is never over 3.52 m. (`nest.stet`, `geometry.stet`, `climber.stet`, `descent.stet`)
+- **That includes the rope's way across in a flick.** A flick flushes just the calm birds whose nests
+  lie between the rope before it and the freed rope, or whose red rings the freed rope touches. That
+  those are all that the rope comes too near on its way is only tested, against flicks in slow motion.
+  (`flick.stet`, `outline.stet`, `nest.stet`, `descent.stet`)
 
 The stars and your bests:
 

@@ -1,8 +1,10 @@
 // One descent of one cliff, which ties the climber, the rope and the nests together.
 import ./cliff { Cliff }
 import ./climber { Climber, Controls, is_on_a_kick }
+import ./flick { Flick }
 import ./geometry { Distance, Point, is_within }
 import ./nest { Pose, Watch }
+import ./outline { lies_between }
 import ./rope { Rope }
 import ./sweep { Sweep, strip_height }
 import ./vector { Vector }
@@ -23,6 +25,8 @@ pub type Descent {
   pub readonly sweep: Sweep,
   pub readonly trail: List<Point>,
   pub readonly ticks: Int = 0,
+  // The flick that the latest tick began with, if it had one.
+  flicked: Flick? = none,
 }
   // The rope minds every one of the cliff's spurs, and each of its nests has just one watch.
   claim @rope.spurs == @cliff.spurs
@@ -81,12 +85,12 @@ pub fn Descent.out(self) -> Distance {
   @climber.out.ceil().to_int_clamped(0, 1000)
 }
 
-// The birds see the climber at the rope's end, and every length of the rope.
+// The birds see the climber at the rope's end, every length of the rope, and its way in a flick.
 pub fn Descent.pose(self) -> Pose {
   claim result.climber == @rope.end and result.out == @out()
-  claim result.rope == @rope.spans(result.out)
+  claim result.rope == @rope.spans(result.out) and result.flick == @flicked
 
-  Pose { climber: @rope.end, out: @out(), rope: @rope.spans(@out()) }
+  Pose { climber: @rope.end, out: @out(), rope: @rope.spans(@out()), flick: @flicked }
 }
 
 // An arm reaches 1.7 m, and height off the face counts toward that.
@@ -137,6 +141,25 @@ pub fn Descent.advance(edit self, controls: Controls) {
   claim old @is_over()
     or every i, watch in @watches { nest.follows((old @watches)[i], watch, @pose(), @ticks) }
 
+  // The birds see every flick that undoes a clip, and no other, from where the rope really was.
+  claim old @is_over() or (@flicked is none) == (controls.clip or @rope.fixings() == clips)
+  claim if not old @is_over() and @flicked is some(flick) {
+    flick.from == (old @rope).points() and flick.to == freed(old @rope).points()
+  }
+
+  // No bird sits calmly on a nest that a flick has taken the rope over.
+  claim if not controls.clip and @rope.fixings() != clips {
+    every watch in @watches {
+      watch.flush is not none
+        or not lies_between(
+          (old @rope).points(),
+          freed(old @rope).points(),
+          watch.nest.at.x,
+          watch.nest.at.y,
+        )
+    }
+  }
+
   // Nobody counts a nest from the air, or from inside its alarm distance.
   claim every i, watch in @watches {
     if watch.is_counted() and not (old @watches)[i].is_counted() {
@@ -146,6 +169,7 @@ pub fn Descent.advance(edit self, controls: Controls) {
 
   if @is_over() { return }
   before = @rope.path()
+  @flicked = none
   if controls.clip { @use_anchor() } else if controls.flick { @flick() }
   @move(controls)
   after = @rope.path()
@@ -155,6 +179,12 @@ pub fn Descent.advance(edit self, controls: Controls) {
   if @ticks % ticks_per_footprint == 0 and @trail.last() != @rope.end { @trail.push(@rope.end) }
   pose = @pose()
   for edit watch in @watches { watch.observe(pose, @ticks) }
+}
+
+spec fn freed(rope: Rope) -> Rope {
+  var loose = rope
+  _ = loose.flick()
+  loose
 }
 
 // The clips change only when the player asks. C changes just the one that was offered, and a flick
@@ -193,7 +223,8 @@ fn Descent.flick(edit self) {
   claim changes_clips_as_asked(old self, @rope, Controls { flick: true })
   claim @rope.end == old @rope.end and identical(@climber, old @climber)
 
-  if @can_flick() { _ = @rope.flick() }
+  from = @rope.path()
+  if @can_flick() and @rope.flick() { @flicked = Flick { from, to: @rope.path() } }
 }
 
 // The physics proposes a step. If the rope refuses it, the climber stops short.

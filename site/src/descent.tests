@@ -1,7 +1,6 @@
 import random { Rng }
 import ./coast { cliffs }
 import ./explorer { cliff_numbered }
-import ./fairness { nearest }
 import ./helpers { at, block, is_taut }
 import ./nest { Alarm, Nest, ticks_per_second }
 import ./spur { Spur }
@@ -312,8 +311,9 @@ test "the flicked rope comes off a spur that the clip had kept it on" {
 }
 
 // At that nest's level, the flick takes the rope from 14.5 m across to about 19.5 m.
-test "a flick sweeps all that the rope crosses, and flushes a bird only where it comes to lie" {
-  (x, culprit) = each((1700, none), (1950, some(nest.Culprit.rope)))
+test "a flick sweeps all that the rope crosses, and flushes a bird there or where it comes to lie" {
+  by_rope = some(nest.Culprit.rope)
+  (x, culprit) = each((1250, none), (1700, by_rope), (1950, by_rope), (2080, by_rope), (2200, none))
   ledge = Nest { name: "Ledge", at: at(x, 1150), alarm: 150, brood: :eggs(3) }
   var descent = swung_out(Cliff { ..wall, nests: [ledge] })
   expect descent.flushed() == 0 and not is_swept(descent, 1700, 1150)
@@ -357,22 +357,25 @@ fn among_birds(descent: Descent, edit rng: Rng) -> Descent {
 
 // A flick in slow motion, as the rope's path at each moment. The bend that the clip made slides
 // down the rope to the climber.
-fn slow_flick(rope: Rope) -> List<List<Point>> {
+fn slow_flick(rope: Rope) -> List<List<Vector>> {
   (clip, above) = (rope.pivot().at, rope.bends[..rope.bends.size - 1])
   List.filled_by(41, moment => {
     share = F64(moment) / 40.0
-    slid = (Vector.of(clip) * (1.0 - share) + Vector.of(rope.end) * share).rounded()
-    plan = wrapping.plan(rope.spurs, above, clip, slid)
-    (above[..above.size - plan.unwraps] + plan.wraps).map(bend => bend.at) + [slid, rope.end]
+    slid = Vector.of(clip) * (1.0 - share) + Vector.of(rope.end) * share
+    plan = wrapping.plan(rope.spurs, above, clip, slid.rounded())
+    bends = above[..above.size - plan.unwraps] + plan.wraps
+    bends.map(bend => Vector.of(bend.at)) + [slid, Vector.of(rope.end)]
   })
 }
 
 // How far all of these paths stay beyond a nest's alarm distance.
-fn margin(paths: [List<Point>], nest: Nest) -> F64 {
+fn margin(paths: [List<Vector>], nest: Nest) -> F64 {
   var least = 1e9
   for path in paths {
     for i in 1..path.size {
-      least = min(least, nearest(path[i - 1], path[i], 0.0, nest.at))
+      (length, offset) = (path[i] - path[i - 1], Vector.of(nest.at) - path[i - 1])
+      share = (offset.dot(length) / max(length.dot(length), 1.0)).clamp(0.0, 1.0)
+      least = min(least, (offset - length * share).length())
     }
   }
 
@@ -384,13 +387,13 @@ fn margin(paths: [List<Point>], nest: Nest) -> F64 {
 fn expect_fair_flick(before: Descent, controls: Controls) -> Int {
   var flicked = copy before, jumped = 0
   flicked.advance(Controls { ..controls, flick: true })
-  paths = slow_flick(before.rope)
+  (paths, last_path) = (slow_flick(before.rope), flicked.rope.path().map(Vector.of))
   for i, watch in flicked.watches {
     if before.watches[i].flush is not none { continue }
     if margin(paths, watch.nest) <= 0.0 {
       expect watch.flush == nest.Flush { tick: flicked.ticks, culprit: :rope }
-      if margin([flicked.rope.path()], watch.nest) > 0.0 { jumped += 1 }
-    } else if margin([flicked.rope.path()], watch.nest) > 0.0 {
+      if margin([last_path], watch.nest) > 0.0 { jumped += 1 }
+    } else if margin([last_path], watch.nest) > 0.0 {
       expect watch.flush is none
     }
   }

@@ -72,7 +72,7 @@ pub fn expect_no_pinch(cliff: Cliff) {
 }
 
 // How near a straight rope comes to a place on the face, when its end is `out` from the face.
-pub fn nearest(from: Point, to: Point, out: F64, place: Point) -> F64 {
+fn nearest(from: Point, to: Point, out: F64, place: Point) -> F64 {
   (x, y) = (F64(to.x - from.x), F64(to.y - from.y))
   (across, down) = (F64(place.x - from.x), F64(place.y - from.y))
   share = ((across * x + down * y) / max(x * x + y * y + out * out, 1.0)).clamp(0.0, 1.0)

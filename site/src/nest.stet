@@ -1,4 +1,5 @@
 // When a nest counts, and when its bird flushes.
+import ./flick { Flick }
 import ./geometry { Distance, Point, Share, Span, is_within }
 
 pub const ticks_per_second = 120
@@ -26,8 +27,8 @@ pub fn Brood.words(self) -> Text {
   }
 }
 
-// Where the climber and the rope are during one tick.
-pub data Pose { climber: Point, out: Distance, rope: List<Span> }
+// Where the climber and the rope are during one tick, and any flick that the tick began with.
+pub data Pose { climber: Point, out: Distance, rope: List<Span>, flick: Flick? = none }
 
 pub type Culprit = climber | rope
 pub data Flush { tick: Int, culprit: Culprit }
@@ -40,16 +41,18 @@ pub fn Nest.is_seen_from(self, point: Point) -> Bool {
 }
 
 // Tells what's within this distance of a place, if anything is. The climber is named before the
-// rope.
+// rope, unless a flick got there first.
 pub fn Pose.intruder(self, place: Point, distance: Distance) -> Culprit? {
+  spec is_flicked_near = @flick is some(flick) and flick.comes_within(place, distance)
   spec is_climber_near = is_within(@climber, @out, place, distance)
   spec is_rope_near = any span in @rope {
     any share: Share { span.is_near_at(share, place, distance) }
   }
 
-  claim (result == some(:climber)) == is_climber_near
-  claim (result == some(:rope)) == (is_rope_near and not is_climber_near)
+  claim (result == some(:climber)) == (is_climber_near and not is_flicked_near)
+  claim (result is not none) == (is_climber_near or is_rope_near or is_flicked_near)
 
+  if @flick is some(flick) and flick.comes_within(place, distance) { return :rope }
   if is_within(@climber, @out, place, distance) { return :climber }
   if @rope.any(span => span.comes_within(place, distance)) { return :rope }
   none

@@ -22,6 +22,27 @@ pub spec fn cut(a: Point, b: Point, x: Int, y: Int) -> Int {
 
 pub spec fn count_to(crossings: [Cm], x: Int) -> Int { crossings.count(at => at <= x) }
 
+pub fn is_between(before: [Point], after: [Point], point: Point) -> Bool {
+  claim result == lies_between(before, after, point.x, point.y)
+
+  step = [before.last() else return false, after.last() else return false]
+  (cuts_left_of(before, point) + cuts_left_of(step, point) + cuts_left_of(after, point)) % 2 == 1
+}
+
+fn cuts_left_of(path: [Point], point: Point) -> Int {
+  proved require path.size > 0
+  claim result == cuts(path, point.x, point.y)
+
+  var count = 0
+  for i in 1..path.size {
+    invariant count == cuts(path[..i], point.x, point.y)
+
+    if crossing(path[i - 1], path[i], point.y) is some(x) and x <= point.x { count += 1 }
+  }
+
+  count
+}
+
 // The list is passed in so that one can serve for every strip.
 pub fn find_crossings(edit crossings: List<Cm>, outline: [Point], y: Int) {
   proved require outline.size > 0 and outline.first() == outline.last()
