@@ -4,6 +4,7 @@ import ./fairness {
   Watched, distance, expect_fits_row, expect_no_pinch, expect_well_laid_out, nests_out_of_line,
   watch_warden,
 }
+import ./helpers { wardens_descent }
 
 test par_for {
   2400 => 30
@@ -73,6 +74,13 @@ fn described(cliff: Cliff) -> Text {
   text
 }
 
+fn wardens_way(cliff: Cliff) -> Text {
+  descent = wardens_descent(cliff)
+  var text = "{descent.ticks}"
+  for point in descent.trail + descent.rope.path() { text.add(" {point.x},{point.y}") }
+  text
+}
+
 // People have starred and shared these cliffs. If the fingerprint changes, so have the cliffs that
 // their numbers mean, as they may with any change to the layout, the climber or the warden.
 test "no two cliffs are alike, and each is still the one that its number has always meant" {
@@ -86,6 +94,11 @@ test "no two cliffs are alike, and each is still the one that its number has alw
   }
 
   expect fingerprint == 588_389_971
+
+  // The warden still goes the same way down each of them, and down the five.
+  var ways = fnv.hash_32("")
+  for cliff in seen { ways = fnv.hash_32(wardens_way(cliff), earlier: ways) }
+  expect ways == 3_314_722_534
 }
 
 test "the first thirty severe cliffs vary in their stakes, their nests and the way round a spur" {
