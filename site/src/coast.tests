@@ -10,6 +10,7 @@ import ./nest { ticks_per_second }
 import ./news
 import ./survey
 import ./warden { Warden }
+import ./wrapping { Bend }
 
 test "every cliff can be surveyed in full, within par, without flushing a bird" {
   cliff = cliffs[each(0..cliffs.size)]
@@ -138,8 +139,7 @@ test "from anywhere, hauling in ends about a meter from the latest clip, or else
   var descent = astray(cliff_known_as(each(1, 2, 3, 4, 1004, 2417, 3999)), each(0..30))
   fixing = descent.rope.bends.last_where(bend => bend.hold is not :spur(..)) else panic("no stake")
   for _ in 0..40 * ticks_per_second { descent.advance(Controls { feed: -1 }) }
-  expect descent.rope.pivot() == fixing and is_within(descent.rope.end, 0, fixing.at, 111)
-  expect not is_within(descent.rope.end, 0, fixing.at, 79)
+  expect_hauled_to(descent, fixing)
 }
 
 // Running is for getting off the top of a spur.
@@ -262,4 +262,33 @@ test "on 2507, a flick flushes the bird that the rope crosses, and the one where
   descent.advance(Controls { flick: true })
   expect disturbances(descent).sorted()
     == ["The Loft: Flushed by the rope at 20.9 s", "The Scullery: Flushed by the rope at 20.9 s"]
+}
+
+fn expect_hauled_to(descent: Descent, fixing: Bend) {
+  expect descent.rope.pivot() == fixing and is_within(descent.rope.end, 0, fixing.at, 111)
+  expect not is_within(descent.rope.end, 0, fixing.at, 79)
+}
+
+test "on 2984, hauling in takes the climber round the Mallet" {
+  var descent = Descent(cliff_numbered(2984))
+  hold(edit descent, Controls { feed: 1 }, 2s)
+  hold(edit descent, Controls { run: 1 }, 2s)
+  hold(edit descent, Controls { run: 1, feed: 1 }, 4s)
+  hold(edit descent, Controls {}, 2s)
+  expect survey.name_of(descent.rope, descent.rope.pivot().hold) == "the Mallet"
+  hold(edit descent, Controls { feed: -1 }, 20s)
+  expect_hauled_to(descent, descent.rope.bends[0])
+}
+
+test "on 2005, hauling in takes the climber round the Tusk, after a rest beside it" {
+  var descent = Descent(cliff_numbered(2005))
+  hold(edit descent, Controls { feed: 1 }, 2500ms)
+  hold(edit descent, Controls { run: 1 }, 3s)
+  hold(edit descent, Controls { run: 1, feed: 1 }, 4500ms)
+  hold(edit descent, Controls {}, 2s)
+  hold(edit descent, Controls { feed: -1 }, 2750ms)
+  hold(edit descent, Controls {}, 1s)
+  expect survey.name_of(descent.rope, descent.rope.pivot().hold) == "the Tusk"
+  hold(edit descent, Controls { feed: -1 }, 20s)
+  expect_hauled_to(descent, descent.rope.bends[0])
 }
