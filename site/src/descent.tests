@@ -1,4 +1,6 @@
+import math { tau }
 import random { Rng }
+import ./cliff { crag }
 import ./coast { cliffs }
 import ./explorer { cliff_numbered }
 import ./helpers { at, block, is_taut }
@@ -119,6 +121,56 @@ test "hauling in stops about a meter from the latest clip" {
   play(edit descent, Controls { feed: -1 }, 5)
   expect 80.0 <= (descent.climber.at - Vector.of(anchor)).length() <= 110.0
   expect descent.rope.pivot().hold == :anchor(0) and descent.climber.velocity.length() < 1.0
+}
+
+// The climber has gone round a spur of any shape, either way, by up to a turn and a half. On the
+// way they may have clipped an anchor, on any side of it.
+fn led_round_a_spur(edit rng: Rng) -> Descent {
+  center = at(rng.between(900, 2100), rng.between(900, 1500))
+  spur = crag("", center.x, center.y, F64(rng.between(130, 220)), F64(rng.between(130, 220)))
+  (turn, radius) = (if rng.chance(0.5) { tau } else { -tau }, F64(rng.between(400, 700)))
+  way = List.filled_by(rng.between(1, 54), step => {
+    angle = turn * F64(step) / 36.0
+    (Vector.of(center) + Vector { x: angle.sin(), y: -angle.cos() } * radius).rounded()
+  })
+
+  (clip_step, is_clipped) = (rng.below(way.size), rng.chance(0.5))
+  start = Descent(Cliff { ..wall, nests: [], spurs: [spur], anchors: [way[clip_step]] })
+  var rope = start.rope
+  for step, point in way {
+    expect rope.move_to(point)
+    if is_clipped and step == clip_step { expect rope.clip(0, point) }
+  }
+
+  Descent { ..start, rope, climber: Climber { at: Vector.of(rope.end) } }
+}
+
+// How much rope there is between the climber and the latest clip, or else the stake.
+fn rope_out(descent: Descent) -> F64 {
+  var length = 0.0, below = descent.climber.at
+  for bend in reverse descent.rope.bends {
+    length += (below - Vector.of(bend.at)).length()
+    below = Vector.of(bend.at)
+    if bend.hold is not :spur(..) { break }
+  }
+
+  length
+}
+
+test "round any spur, and after any rests, hauling in never stalls until a meter is left" {
+  set_time_limit(120s)
+  var rng = random.new(each(0..400)), descent = led_round_a_spur(edit rng)
+  while rope_out(descent) > 110.0 {
+    var steady = copy descent
+    play(edit steady, Controls { feed: -1 }, 3)
+    expect rope_out(steady) <= max(rope_out(descent) - 100.0, 110.0)
+
+    for _ in 0..rng.between(10, 200) { descent.advance(Controls { feed: -1 }) }
+    if rng.chance(0.5) { play(edit descent, Controls {}, 1) }
+  }
+
+  play(edit descent, Controls { feed: -1 }, 5)
+  expect descent.rope.pivot().hold is not :spur(..) and 80.0 <= rope_out(descent) <= 110.0
 }
 
 // Bounds straight down over a nest until its bird flushes. This gives the culprit, and the climber
