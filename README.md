@@ -35,7 +35,8 @@ A flick is an unclip that needn't be within reach. It doesn't move you, it costs
 survey tells it like any unclip. These must always hold:
 
 - A flick undoes your latest clip and no other, and only when you ask.
-- A descent with no flick goes exactly as it did before there were flicks.
+- A descent with no flick goes exactly as it did before there were flicks, unless hauling in stalls
+  against a spur.
 
 And these are its other rules:
 
@@ -105,8 +106,10 @@ Where the brief was silent, these were decided:
   Only the latest clip can be undone, and only once the rope is off any spur that it caught on since.
 - A clip or a flick takes no tick of its own, so one tick can have both that and a step. What the rope
   crosses both ways within one tick isn't recorded.
-- Hauling in takes you back up round any spur, and stops about a meter from the latest clip or the
-  stake. Paying out can leave you standing on top of a spur, until you run off it.
+- Hauling in takes you back up round any spur, with or without rests, and stops about a meter from the
+  latest clip or the stake. If a spur slows you to under 10 cm a second, you heave yourself on round it,
+  unless you're running or in the air. Paying out can leave you standing on top of a spur, until you run
+  off it.
 - R and "Watch the warden" end a descent without asking, since a quick retry matters in a race against
   par.
 - Nothing that you press in a survey's first second takes it away, even if the press ends later. Its
@@ -189,15 +192,15 @@ The stars and your bests:
   there were flicks.
 - How the climber moves, which is worked out in floats. The claims would let the climber be stuck, so
   tests check that after random play there's a way back up and a way down to the boat, and that
-  hauling in stops about a meter short. They miss some spurs where hauling in stalls (see REVIEWS.md).
+  hauling in stops about a meter short. Hauling is also tried round 860 drawn spurs, with random rests.
 - That every cliff can be done for three stars, as the warden does with a player's controls, and that
   no two anchors are within reach at once.
 - The rules of the uncharted cliffs. Before you're given one, the warden goes down it by the game's own
   rules, so its full count and its 40 cm of room are checked on every call. The tests make all three
   thousand, and check each against the table, its advice and every rule for its layout and its warden.
   Random play is tried on only a few of them.
-- That a number always means the same cliff. A test holds a fingerprint of all three thousand, and
-  `stet test --js` gets the same one from the page's JavaScript.
+- That a number always means the same cliff. A test holds fingerprints of all three thousand and of the
+  warden's way down every cliff, and `stet test --js` gets the same ones from the page's JavaScript.
 - That a cliff is ready within a second. `test/ready.mjs` times those that take the most work, which
   need about 0.2 s on a desktop, and 0.6 s with its processor slowed four times.
 - The address and "Copy link". `test/link.mjs` tries a clipboard that refuses.

@@ -30,6 +30,9 @@ const bound_down_speed = 520.0
 const haul_speed = 220.0
 const brake = 1600.0
 
+// A haul that's slower than this has stalled.
+const stall_speed = 10.0
+
 // This close to the stake or an anchor, there's no more rope to haul in.
 const shortest_rope = 110.0
 
@@ -62,8 +65,17 @@ pub fn Climber.step(edit self, controls: Controls, pivot: Bend, spurs: [Spur]) {
 
   // A spur only bends the rope, so hauling in takes the climber on round its corner.
   shortest = if pivot.hold is :spur(..) { 0.0 } else { shortest_rope }
+  start = @at
   @swing(controls, Vector.of(pivot.at), shortest)
-  for spur in spurs { @keep_off(spur) }
+  is_just_hauling = controls.feed == -1 and controls.run == 0 and not @is_airborne()
+  for spur in spurs {
+    away = @keep_off(spur) else continue
+    if is_just_hauling and way_round(spur, pivot, @at, away) is some(onward) {
+      // The rope may pull straight into the rock, so a climber who has stalled heaves on round it.
+      if (@at - start).dot(onward) < stall_speed * tick { @velocity = onward * haul_speed }
+    }
+  }
+
   @keep_on_face()
 }
 
@@ -110,12 +122,26 @@ fn Climber.outward_speed(self, feed: Axis, along: Vector, spare: F64) -> F64 {
   min(speed + gravity * along.y * tick, max(fed, speed - brake * tick))
 }
 
-fn Climber.keep_off(edit self, spur: Spur) {
+// If the climber has run into the spur, this gives the direction that it pushed them back in.
+fn Climber.keep_off(edit self, spur: Spur) -> Vector? {
   nearest = nearest_on(spur, @at)
-  if (@at - nearest).length() >= body_radius { return }
+  if (@at - nearest).length() >= body_radius { return none }
   away = (@at - nearest).direction()
   @at = nearest + away * body_radius
   @velocity -= away * min(@velocity.dot(away), 0.0)
+  away
+}
+
+// The direction along the rock that leads back up the rope, or none if the spur isn't in the way.
+fn way_round(spur: Spur, pivot: Bend, at: Vector, away: Vector) -> Vector? {
+  rope = at - Vector.of(pivot.at)
+  if rope.dot(away) <= 0.0 { return none }
+  came_clockwise = match pivot.hold {
+    :spur(_, turn) if spur.corners.has(pivot.at) => turn > 0
+    else => (at - Vector.of(spur.center)).dot(rope.turned()) > 0.0
+  }
+
+  away.turned() * (if came_clockwise { 1.0 } else { -1.0 })
 }
 
 fn nearest_on(spur: Spur, point: Vector) -> Vector {

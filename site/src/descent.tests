@@ -159,11 +159,18 @@ fn rope_out(descent: Descent) -> F64 {
 
 test "round any spur, and after any rests, hauling in never stalls until a meter is left" {
   set_time_limit(120s)
-  var rng = random.new(each(0..400)), descent = led_round_a_spur(edit rng)
+
+  // With the seed 10,429, the haul slows to a crawl without quite stopping.
+  var rng = random.new(each(0, 10_000) + each(0..430)), descent = led_round_a_spur(edit rng)
   while rope_out(descent) > 110.0 {
-    var steady = copy descent
-    play(edit steady, Controls { feed: -1 }, 3)
-    expect rope_out(steady) <= max(rope_out(descent) - 100.0, 110.0)
+    var steady = copy descent, ticks = 0
+    while rope_out(steady) > max(rope_out(descent) - 100.0, 110.0) {
+      steady.advance(Controls { feed: -1 })
+
+      // Someone who has dropped past their anchor has to be brought to a stop first.
+      if steady.climber.velocity.y < 300.0 { ticks += 1 }
+      expect ticks <= 3 * ticks_per_second and not steady.is_over()
+    }
 
     for _ in 0..rng.between(10, 200) { descent.advance(Controls { feed: -1 }) }
     if rng.chance(0.5) { play(edit descent, Controls {}, 1) }
