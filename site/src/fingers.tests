@@ -1,5 +1,5 @@
 // Playing with more than one finger on the screen.
-import test_tabs { BrowserTab, css, open_blank_tab, wait }
+import test_tabs { BrowserTab, becomes_true, css, open_blank_tab, wait }
 import ./playing { rope_end }
 
 with test_tabs
@@ -37,4 +37,31 @@ test "a thumb that misses its button and slides doesn't stop the other from payi
   expect_going_down(tab, true)
   tab.finger_up(right_thumb)
   expect_going_down(tab, false)
+}
+
+fn flush_a_bird(tab: BrowserTab) {
+  for key in ["down", "right"] { tab.key_down(key) }
+  expect becomes_true(20s, () => tab.count(css(".toast")) == 1)
+  for key in ["down", "right"] { tab.key_up(key) }
+}
+
+// No time passes, so the advice or the message stays for the whole test.
+test "wherever one finger lands, and whichever way it slides, another's press works" {
+  set_time_limit(5m)
+  (size, notice) = each(((390, 800), ".advice"), ((844, 390), ".toast"))
+  tab = open_3417(size)
+  if notice == ".toast" { flush_a_bird(tab) }
+  for part in [".scene", ".bar", ".tally", ".overview", ".tools", ".pad", ".kick", notice] {
+    if not tab.is_visible(css(part)) { continue }
+    box = tab.bounding_box(css(part))
+    (x, y) = (box.x + box.width / 2.0, box.y + box.height / 2.0)
+    for (across, down) in [(0.0, 30.0), (-30.0, 0.0)] {
+      tab.finger_down(css("main"), x, y)
+      tab.finger_move(css("main"), x + across, y + down)
+      tab.finger_down("Pay out", 20.0, 20.0, finger: right_thumb)
+      expect (part, tab.count(css(".pay_out.down"))) == (part, 1)
+      for finger in [1, right_thumb] { tab.finger_up(finger) }
+      expect tab.count(css(".down")) == 0
+    }
+  }
 }
