@@ -121,6 +121,8 @@ Where the brief was silent, these were decided:
   So on AZERTY, the key that types Q runs left, and the one above it flicks.
 - A key that's held acts only on the screen where it was pressed. Holding one never does more to the
   screens than pressing it once.
+- Whatever one finger is doing in a descent, another's press on a button works. So no finger scrolls,
+  zooms or selects text there. The title, the pause and the survey do scroll by touch.
 - R, P and M work while you're climbing or watching the warden. While you're paused, P is "Carry on"
   and R is "Start from the top". On a survey, R is "Go again" or "My turn". Each acts once a press.
 

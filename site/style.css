@@ -35,6 +35,13 @@ main {
   outline: none;
 }
 
+/* If the browser took one finger to scroll, zoom or select, it would take all the others too. */
+.climbing, .climbing * { touch-action: none }
+
+@media (any-pointer: coarse) {
+  .climbing { user-select: none; -webkit-user-select: none }
+}
+
 /* The bottom of the window is where the thumbs are. */
 .toasts { --toasts-inset: 6.25rem auto auto .75rem }
 

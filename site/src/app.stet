@@ -13,9 +13,11 @@ view Page() {
   <main
     class="light cliff-{game.place.light()} stone-{game.place.stone()}"
     class.titled={game.screen == :title}
+    class.climbing={game.screen == :climbing}
     on.keydown={keys.key_down(event)}
     on.keyup={keys.key_up(event)}
     on.pointerup={if game.screen == :climbing { announcer.warm_up() }}
+    on.contextmenu={if game.screen == :climbing and event.touch { event.prevent_default() }}
   >
     <Scene descent={game.descent}/>
     match game.screen {

@@ -40,9 +40,9 @@ test "a thumb that misses its button and slides doesn't stop the other from payi
 }
 
 fn flush_a_bird(tab: BrowserTab) {
-  for key in ["down", "right"] { tab.key_down(key) }
+  for key in ["down", "left"] { tab.key_down(key) }
   expect becomes_true(20s, () => tab.count(css(".toast")) == 1)
-  for key in ["down", "right"] { tab.key_up(key) }
+  for key in ["down", "left"] { tab.key_up(key) }
 }
 
 // No time passes, so the advice or the message stays for the whole test.
@@ -64,4 +64,22 @@ test "wherever one finger lands, and whichever way it slides, another's press wo
       expect tab.count(css(".down")) == 0
     }
   }
+}
+
+fn expect_to_scroll(tab: BrowserTab, panel: Str, heading: Str) {
+  before = tab.bounding_box(heading).y
+  tab.finger_down(panel, 100.0, 200.0)
+  tab.finger_move(panel, 100.0, 50.0)
+  tab.finger_up()
+  expect tab.bounding_box(heading).y < before
+}
+
+test "the pause and the title scroll by touch" {
+  set_time_limit(120s)
+  tab = open_3417((568, 320))
+  tab.tap("Pause")
+  wait(500ms)
+  expect_to_scroll(tab, css(".paused"), css(".paused h2"))
+  tab.tap("All cliffs")
+  expect_to_scroll(tab, css(".title"), css(".title h1"))
 }

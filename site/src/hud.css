@@ -40,7 +40,6 @@ dd { margin: 0; font-weight: 700; font-variant-numeric: tabular-nums; white-spac
   color: #fff;
   font-size: .85rem;
   white-space: nowrap;
-  touch-action: none;
 }
 
 .control:not(.ready) { opacity: .55 }
