@@ -83,3 +83,36 @@ test "the pause and the title scroll by touch" {
   tab.tap("All cliffs")
   expect_to_scroll(tab, css(".title"), css(".title h1"))
 }
+
+fn tap_with_left_thumb(tab: BrowserTab, button: Str) {
+  tab.finger_down(button, 15.0, 15.0)
+  tab.finger_up()
+}
+
+test "Mute, Pause and Start again each act once a tap, while the other thumb pays out" {
+  set_time_limit(120s)
+  tab = open_3417(each((390, 800), (844, 390)))
+  tab.finger_down("Pay out", 20.0, 20.0, finger: right_thumb)
+  tap_with_left_thumb(tab, "Mute")
+  expect_going_down(tab, true)
+  expect tab.attribute("Mute", "aria-pressed") == "true"
+
+  tap_with_left_thumb(tab, "Pause")
+  paused_at = tab.texts(css(".time dd"))
+  tab.finger_up(right_thumb)
+  wait(500ms)
+  expect tab.is_visible("Carry on") and tab.texts(css(".time dd")) == paused_at
+
+  tab.tap("Carry on")
+  tab.finger_down("Pay out", 20.0, 20.0, finger: right_thumb)
+  expect_going_down(tab, true)
+  tap_with_left_thumb(tab, "Start again")
+  expect_going_down(tab, false)
+  tab.finger_up(right_thumb)
+  wait(200ms)
+  expect rope_end(tab).1 == 200 and tab.texts(css(".time dd")) == ["0.0 s"]
+
+  tab.finger_down("Pay out", 20.0, 20.0, finger: right_thumb)
+  expect_going_down(tab, true)
+  expect tab.attribute("Mute", "aria-pressed") == "true"
+}
