@@ -1,6 +1,6 @@
 // Playing with more than one finger on the screen.
 import test_tabs { BrowserTab, becomes_true, css, open_blank_tab, wait }
-import ./playing { rope_end }
+import ./playing { hold, rope_end }
 
 with test_tabs
 
@@ -115,4 +115,48 @@ test "Mute, Pause and Start again each act once a tap, while the other thumb pay
   tab.finger_down("Pay out", 20.0, 20.0, finger: right_thumb)
   expect_going_down(tab, true)
   expect tab.attribute("Mute", "aria-pressed") == "true"
+}
+
+// All that the page shows once a button has been pressed.
+fn outcome(button: Str, way: Way) -> Text {
+  tab = open_3417((390, 800))
+  tab.store(:local, "muted", "true")
+  if button == "Dismiss" { flush_a_bird(tab) } else { hold(tab, "down", 300ms) }
+  if button == "My turn" {
+    for step in ["Pause", "Watch the warden"] { tab.click(step) }
+  }
+
+  if way == :second_finger {
+    tab.finger_down(css("main"), 10.0, 600.0, finger: right_thumb)
+  }
+
+  if button is "Carry on" | "Watch the warden" { tab.press("p") }
+  if way == :mouse { tab.click(button) } else { tap_with_left_thumb(tab, button) }
+  if way == :second_finger { tab.finger_up(right_thumb) }
+  wait(300ms)
+  shown = tab.screen()
+  tab.close()
+  shown
+}
+
+type Way = mouse | only_finger | second_finger
+
+test "a tap on a button does just what a click does, with or without another finger down" {
+  set_time_limit(3m)
+  button =
+    each("Mute", "Start again", "Pause", "My turn", "Dismiss", "Carry on", "Watch the warden")
+  clicked = outcome(button, :mouse)
+  expect outcome(button, :only_finger) == clicked
+  expect outcome(button, :second_finger) == clicked
+}
+
+test "a finger that slides from one button to another presses neither" {
+  set_time_limit(120s)
+  tab = open_3417((390, 800))
+  tab.finger_down("Pay out", 20.0, 20.0, finger: right_thumb)
+  tab.finger_down("Mute", 20.0, 20.0)
+  tab.finger_move("Pause", 20.0, 20.0)
+  tab.finger_up()
+  expect_going_down(tab, true)
+  expect tab.attribute("Mute", "aria-pressed") == "false"
 }
