@@ -123,6 +123,8 @@ Where the brief was silent, these were decided:
   screens than pressing it once.
 - Whatever one finger is doing in a descent, another's press on a button works. So no finger scrolls,
   zooms or selects text there. The title, the pause and the survey do scroll by touch.
+- A tap acts once, as the finger lifts from the button that it landed on, and presses nothing on the
+  screen that follows. The pause's buttons also work under a thumb that's still down from the descent.
 - R, P and M work while you're climbing or watching the warden. While you're paused, P is "Carry on"
   and R is "Start from the top". On a survey, R is "Go again" or "My turn". Each acts once a press.
 
@@ -221,11 +223,11 @@ It's all in `site/src`.
 
 | | |
 |-|-|
-| Rules | `geometry`, `spur`, `wrapping`, `rope`, `nest`, `climber`, `outline`, `sweep`, `descent`, `survey`, `logbook`, `news` |
+| Rules | `geometry`, `spur`, `wrapping`, `rope`, `flick`, `nest`, `climber`, `outline`, `sweep`, `descent`, `survey`, `logbook`, `news` |
 | Lemmas | `spur_lemmas`, `outline_lemmas` |
 | Cliffs | `cliff`, `coast`, `warden`, `place` |
 | Uncharted cliffs | `uncharted`, `explorer`, `layout`, `draft`, `naming` |
-| State | `game`, `address`, `keys`, `input`, `announcer` |
+| State | `game`, `address`, `keys`, `fingers`, `input`, `announcer` |
 | Views | `app`, `menus`, `hud`, `report`, `chart`, `scene`, `ledge`, `figures`, `scenery`, `rockface` |
 
 An uncharted cliff is laid out round a simulated descent. So a change to how the climber moves or the

@@ -1,7 +1,9 @@
 // Down Past the Choughs: a game about counting nests from a rope.
+import browser
 import icons { Icon }
 import widgets/toasts
 import ./announcer
+import ./fingers
 import ./game
 import ./hud { Hud, Pad }
 import ./keys
@@ -14,6 +16,7 @@ view Page() {
     class="light cliff-{game.place.light()} stone-{game.place.stone()}"
     class.titled={game.screen == :title}
     class.climbing={game.screen == :climbing}
+    on.mount={fingers.click_on_taps(element)}
     on.keydown={keys.key_down(event)}
     on.keyup={keys.key_up(event)}
     on.pointerup={if game.screen == :climbing { announcer.warm_up() }}

@@ -9,7 +9,9 @@ pub data Flick { from: List<Point>, to: List<Point> }
 // any nearer to other places than it was at the start, which the tick before has judged.
 pub fn Flick.comes_within(self, place: Point, distance: Distance) -> Bool {
   spec ends_near = any i in 1..@to.size {
-    any share: Share { Span { from: @to[i - 1], to: @to[i] }.is_near_at(share, place, distance) }
+    any share: Share {
+      Span { from: @to[i - 1], to: @to[i] }.is_near_at(share, place, distance)
+    }
   }
 
   claim result == (ends_near or lies_between(@from, @to, place.x, place.y))
