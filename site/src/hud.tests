@@ -1,5 +1,5 @@
 import test_tabs { css, open_tab, wait }
-import ./playing { hold, lower_to, open_game, points_of, rope_end }
+import ./playing { hold, lower_to, open_game, open_on_phone, points_of, rope_end }
 
 with test_tabs
 
@@ -64,4 +64,10 @@ test "on a phone, a long name and its number stay clear of the advice and the to
   expect tab.texts(css(".tally h1")) == ["Thunder Gully, No. 1052"]
   name = tab.bounding_box(css(".tally h1"))
   for other in [".advice", ".tools"] { expect not name.overlaps(tab.bounding_box(css(other))) }
+}
+
+test "on the narrowest phone, all of Pause is on the screen" {
+  set_time_limit(120s)
+  pause = open_on_phone(320, 568).bounding_box("Pause")
+  expect pause.x + pause.width <= 320.0
 }
