@@ -125,6 +125,10 @@ Where the brief was silent, these were decided:
   zooms or selects text there. The title, the pause and the survey do scroll by touch.
 - A tap acts once, as the finger lifts from the button that it landed on, and presses nothing on the
   screen that follows. The pause's buttons also work under a thumb that's still down from the descent.
+- On any phone from 320 by 568 up, either way round, with a font size from 16 to 24 px, every button of
+  a descent is wholly on the screen, at least 44 px each way, and clear of the other buttons, the counts
+  and the clock. To that end the buttons don't grow with the font, and their labels and the advice grow
+  only as far as there's room. A flush's message may still cover controls for its 3 s.
 - R, P and M work while you're climbing or watching the warden. While you're paused, P is "Carry on"
   and R is "Start from the top". On a survey, R is "Go again" or "My turn". Each acts once a press.
 

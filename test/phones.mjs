@@ -2,6 +2,7 @@
 // Measures every button of a descent on many phones, in the built site. A page test can't set the
 // browser's font size.
 import assert from "node:assert/strict"
+import { setTimeout as sleep } from "node:timers/promises"
 import { withPage } from "./chromium.mjs"
 
 const upright = [[320, 568], [360, 640], [360, 740], [375, 667], [390, 800], [390, 844], [430, 932], [540, 720]]
@@ -54,6 +55,8 @@ await withPage(async page => {
   }
 
   async function tap(label) {
+    // For half a second, Stet drops a tap that looks like the second half of a double one.
+    await sleep(550)
     const touchPoints = [await page.run(reach, label)]
     await page.send("Input.dispatchTouchEvent", { type: "touchStart", touchPoints })
     await page.send("Input.dispatchTouchEvent", { type: "touchEnd", touchPoints: [] })

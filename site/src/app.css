@@ -1,6 +1,15 @@
 .tools { display: flex; gap: .35rem }
 .tools button { border: 0; background: var(--paper); box-shadow: 0 2px 12px #0003 }
 
+@media (pointer: coarse) {
+  .tools { --control-height: 44px; gap: 6px }
+}
+
+/* There's no room for a row beside the counts. */
+@media (width < 22.5rem) {
+  .tools { flex-direction: column }
+}
+
 .watching {
   position: absolute;
   bottom: .75rem;
@@ -8,11 +17,12 @@
   display: flex;
   align-items: center;
   gap: 1rem;
+  width: max-content;
+  max-width: calc(100vw - 1.5rem);
   margin: 0;
   padding: .5rem .5rem .5rem 1rem;
   border-radius: .75rem;
   background: var(--paper);
-  white-space: nowrap;
   translate: -50%;
 }
 

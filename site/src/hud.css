@@ -53,7 +53,7 @@ dd { margin: 0; font-weight: 700; font-variant-numeric: tabular-nums; white-spac
   .overview { display: none }
 }
 
-@media (height < 30rem) {
+@media (orientation: landscape) and (height < 30rem) {
   .advice { top: .75rem; width: 42vw; padding: .5rem .75rem; font-size: .9rem }
   h1 { max-width: max(9rem, 29vw - 2.8rem) }
 }
@@ -63,12 +63,14 @@ dd { margin: 0; font-weight: 700; font-variant-numeric: tabular-nums; white-spac
   .control { gap: .25rem; padding-right: .45rem }
 }
 
-/* Running goes under the left thumb, and the rope under the right. */
+/* Running goes under the left thumb, and the rope under the right. A thumb doesn't grow with the
+   text, so these sizes are in pixels. */
 @media (pointer: coarse), (width < 44rem) {
-  .pad { display: grid; grid-template: "clip flick . . haul" 3.5rem "left right . kick pay" 3.5rem / 4rem 4rem 1fr 4rem 4rem }
-  .control { flex-direction: column; gap: 0; padding: 0; font-size: .7rem }
+  .bar { inset: 12px 12px auto; gap: 8px }
+  .pad { inset: auto 12px 12px; display: grid; grid-template: "clip flick . . haul" 56px "left right . kick pay" 56px / 64px 64px 1fr 64px 64px; gap: 6px }
+  .control { flex-direction: column; gap: 0; min-height: 0; padding: 0; font-size: min(.7rem, 13px) }
   .cap { display: none }
-  .symbol { display: block; font-size: 1.3rem; line-height: 1.1 }
+  .symbol { display: block; font-size: min(1.3rem, 26px); line-height: 1.1 }
   .left { grid-area: left }
   .right { grid-area: right }
   .pay_out { grid-area: pay }
@@ -78,4 +80,17 @@ dd { margin: 0; font-weight: 700; font-variant-numeric: tabular-nums; white-spac
   .flick { grid-area: flick }
   .overview { width: 15dvh }
   .overview p { display: none }
+}
+
+/* The tools are in a column here, and the advice goes down above the controls to be clear of them. */
+@media (width < 22.5rem) {
+  .tally { padding-inline: 10px }
+  dl { flex-wrap: wrap; gap: 0 14px }
+  .time { min-width: 0 }
+  .advice { top: auto; bottom: 142px; padding: 10px 12px; font-size: min(1.15rem, 5vw) }
+}
+
+/* With no room beside the counts, the advice goes between the thumbs. */
+@media (orientation: landscape) and (width < 42rem) {
+  .advice { top: auto; bottom: 12px; width: calc(100vw - 308px); padding: 8px; font-size: min(.9rem, 4.5dvh) }
 }
