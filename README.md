@@ -174,8 +174,8 @@ The nests:
   rounded up, and is never over 3.52 m. (`nest.stet`, `geometry.stet`, `climber.stet`, `descent.stet`)
 - **That includes the rope's way across in a flick.** A flick flushes just the calm birds whose nests
   lie between the rope before it and the freed rope, or whose red rings the freed rope touches. That
-  those are all that the rope comes too near on its way is only tested, against flicks in slow motion.
-  (`flick.stet`, `outline.stet`, `nest.stet`, `descent.stet`)
+  those are exactly the ones that the rope comes too near on its way is only tested, against flicks in
+  slow motion. (`flick.stet`, `outline.stet`, `nest.stet`, `descent.stet`)
 
 The stars and your bests:
 
@@ -197,7 +197,7 @@ The stars and your bests:
   clipped. That's tried in random walks and random play, and with the rope exactly against a corner.
   It would fail with the rope pinched exactly between two spurs, so every cliff is checked for that.
 - That a descent with no flick is unchanged. A test holds a fingerprint of 36 descents from before
-  there were flicks.
+  there were flicks, in none of which a haul stalls.
 - How the climber moves, which is worked out in floats. The claims would let the climber be stuck, so
   tests check that after random play there's a way back up and a way down to the boat, and that
   hauling in stops about a meter short. Hauling is also tried round 860 drawn spurs, with random rests.
@@ -218,6 +218,10 @@ The stars and your bests:
   survey's swept area. The scenery is only tested to vary, and the sound to be set up and not to fail.
 - That a survey outlasts each kind of press in its first second, that each way of beginning a descent
   leaves no message behind, and that a held key does no more to the screens than one press.
+- That fingers don't get in each other's way, which is tried only with emulated ones. Those have no long
+  press, so that a resting finger opens no menu and selects no text isn't tested.
+- That a descent's buttons fit a phone. `test/phones.mjs` measures them on sixteen screens, at five font
+  sizes. It leaves out a message's ×.
 - That a screen reader gets all that a cliff's button shows, which is read from the markup. Other
   keyboard layouts are tested with made-up key events, and for Dvorak by `test/dvorak.mjs`.
 

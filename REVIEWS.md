@@ -1,5 +1,8 @@
 # Reviews
 
+Of the bugs below, only the key that sticks after Back and Forward is still open. The owner has settled
+all ten questions: a flick flushes a bird that the rope crosses, and the other nine stay as built.
+
 ## 9 January 2027, at c7c42a1
 
 I found two bugs, and no break of SPEC.md's three rules. All that's below was seen in the built page,
