@@ -441,8 +441,7 @@ fn margin(paths: [List<Vector>], nest: Nest) -> F64 {
   least - F64(nest.alarm)
 }
 
-// Flicks with these other controls, and gives the number of red rings that the rope went right
-// over.
+// Flicks with these other controls, and counts the red rings that the rope went right over.
 fn expect_fair_flick(before: Descent, controls: Controls) -> Int {
   var flicked = copy before, jumped = 0
   flicked.advance(Controls { ..controls, flick: true })

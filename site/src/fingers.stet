@@ -1,13 +1,18 @@
 // A browser makes no click of a tap while another finger is down. A descent is played with two
-// thumbs, so there the page makes the clicks itself, for every button.
+// thumbs, so there the page makes those clicks itself, for every button.
 import browser
 import ./game
 
+// Whether another finger was down when the latest one landed.
+var is_crowded = false
+
 pub fn click_on_taps(page: HTMLElement) {
+  page.on_touchstart(event => @is_crowded = event.touches.size > 1, passive: true)
   page.on_touchend(event => {
+    if not @is_crowded { return }
     for touch in event.changed_touches {
       if is_in_descent(event) and tapped_button(touch) is some(button) {
-        // The browser's own click would press it again, or press whatever has taken its place.
+        // If a browser did click too, it would press this again, or whatever has taken its place.
         event.prevent_default()
         click(button)
       }

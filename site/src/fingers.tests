@@ -150,6 +150,19 @@ test "a tap on a button does just what a click does, with or without another fin
   expect outcome(button, :second_finger) == clicked
 }
 
+test "a tap counts if the other thumb lands or lifts in the middle of it" {
+  set_time_limit(120s)
+  tab = open_3417((390, 800))
+  for is_muted in [true, false] {
+    if is_muted { tab.finger_down("Pay out", 20.0, 20.0, finger: right_thumb) }
+    tab.finger_down("Mute", 20.0, 20.0)
+    if not is_muted { tab.finger_down("Pay out", 20.0, 20.0, finger: right_thumb) }
+    tab.finger_up(right_thumb)
+    tab.finger_up()
+    expect tab.attribute("Mute", "aria-pressed") == "{is_muted}"
+  }
+}
+
 test "a finger that slides from one button to another presses neither" {
   set_time_limit(120s)
   tab = open_3417((390, 800))
