@@ -110,6 +110,10 @@ Where the brief was silent, these were decided:
   latest clip or the stake. If a spur slows you to under 10 cm a second, you heave yourself on round it,
   unless you're running or in the air. Paying out can leave you standing on top of a spur, until you run
   off it.
+- Within 80 cm of the anchor that you're swinging from, or of the stake, rope runs out by itself.
+- The survey doesn't tell of an unclip if the rope's next change is to be clipped there again.
+- The clock starts with your first move, and no nest counts until then, even if you begin inside its
+  white ring. C is a move even with no anchor in reach. Opposite keys cancel out, and aren't one.
 - R and "Watch the warden" end a descent without asking, since a quick retry matters in a race against
   par.
 - Nothing that you press in a survey's first second takes it away, even if the press ends later. Its
