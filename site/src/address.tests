@@ -1,12 +1,10 @@
 import test_tabs { BrowserTab, css, open_tab, role, wait }
 import ./playing {
-  cliff_button, finish, hold, number_shown, open_game, open_title, points_of, reach_boat,
+  cliff_button, finish, hold, number_shown, open_game, open_title, points_of, reach_boat, refusal,
   type_number, watch_to_the_boat,
 }
 
 with test_tabs
-
-const refusal = "Uncharted cliffs are numbered 1000 to 3999."
 
 fn open_link(address: Str) -> BrowserTab {
   tab = open_title()

@@ -1,5 +1,5 @@
-import test_tabs { css, open_blank_tab, wait }
-import ./playing { cliff_button, hold, lower_to, open_game, points_of, rope_end }
+import test_tabs { css, wait }
+import ./playing { hold, lower_to, open_game, open_game_on_phone, points_of, rope_end }
 
 with test_tabs
 
@@ -53,12 +53,7 @@ test "the rings and the spurs are drawn where the rules have them" {
 
 test "on a phone, a finger works the rope, and the climber stays in view" {
   set_time_limit(120s)
-  tab = open_blank_tab()
-  tab.add_touch_screen()
-  tab.resize(360, 700)
-  tab.visit("/")
-  tab.set_frame_rate(10)
-  tab.tap(cliff_button("The Minster"))
+  tab = open_game_on_phone((360, 700), cliff: "The Minster")
   tab.finger_down("Pay out", 20.0, 20.0)
   wait(12s)
   tab.finger_up()

@@ -1,12 +1,12 @@
 // A player steers by what's drawn, so each cliff's drawings are read back and compared with its
 // rules.
-import test_tabs { BrowserTab, becomes_true, css }
+import test_tabs { BrowserTab, css }
 import ./cliff { Cliff }
 import ./coast { cliffs }
 import ./explorer { cliff_numbered }
 import ./geometry { Point }
 import ./helpers { wardens_descent }
-import ./playing { open_game, open_title, points_of, swept_strips, type_number }
+import ./playing { open_game, open_title, points_of, swept_strips, type_number, watch_to_the_boat }
 
 with test_tabs
 
@@ -86,10 +86,7 @@ test "the survey draws every swept stretch, and lists every count, as the rules 
   cliff = cliffs[each(3, 4)]
   descent = wardens_descent(cliff)
   tab = open_game(cliff.name)
-  tab.set_frame_rate(10)
-  tab.click("Pause")
-  tab.click("Watch the warden")
-  expect becomes_true(60s, () => tab.count(css(".report")) == 1)
+  watch_to_the_boat(tab)
   expect_map(tab, ".report", cliff)
 
   var stretches = List<(Int, Int, Int)>()

@@ -1,20 +1,13 @@
 // Playing with more than one finger on the screen.
-import test_tabs { BrowserTab, becomes_true, css, open_blank_tab, wait }
-import ./playing { hold, rope_end }
+import test_tabs { BrowserTab, becomes_true, css, wait }
+import ./playing { call_warden, hold, open_phone, rope_end }
 
 with test_tabs
 
 // The left thumb is the first finger, which is the default.
 const right_thumb = 2
 
-fn open_3417(size: (Int, Int)) -> BrowserTab {
-  tab = open_blank_tab()
-  tab.add_touch_screen()
-  tab.resize(size.0, size.1)
-  tab.visit("/?cliff=3417")
-  tab.set_frame_rate(10)
-  tab
-}
+fn open_3417(size: (Int, Int)) -> BrowserTab { open_phone(size, address: "/?cliff=3417") }
 
 fn expect_going_down(tab: BrowserTab, is_going: Bool) {
   expect (tab.count(css(".pay_out.down")) == 1) == is_going
@@ -122,10 +115,7 @@ fn outcome(button: Str, way: Way) -> Text {
   tab = open_3417((390, 800))
   tab.store(:local, "muted", "true")
   if button == "Dismiss" { flush_a_bird(tab) } else { hold(tab, "down", 300ms) }
-  if button == "My turn" {
-    for step in ["Pause", "Watch the warden"] { tab.click(step) }
-  }
-
+  if button == "My turn" { call_warden(tab) }
   if way == :second_finger {
     tab.finger_down(css("main"), 10.0, 600.0, finger: right_thumb)
   }

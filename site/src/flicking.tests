@@ -1,18 +1,11 @@
 // Flicking the rope out of a clip, as it's done on the page.
-import test_tabs { BrowserTab, becomes_true, css, open_blank_tab, wait }
+import test_tabs { BrowserTab, becomes_true, css, wait }
 import ./playing {
-  cliff_button, hold, lower_to, open_game, points_of, reach_boat, rope_end, type_number, open_title,
+  await_survey, call_warden, caption, hold, lower_to, open_game, open_game_on_phone, open_title,
+  points_of, press, reach_boat, rope_end, type_number,
 }
 
 with test_tabs
-
-// Presses some keys in one tick, and lets that tick pass.
-fn press(tab: BrowserTab, keys: [Str]) {
-  for key in keys { tab.press(key) }
-  wait(100ms)
-}
-
-fn caption(tab: BrowserTab) -> Text { tab.texts(css(".overview p")).join("") }
 
 fn looks_ready(tab: BrowserTab, button: Str) -> Bool {
   (tab.attribute(button, "class") else "").words().list().has("ready")
@@ -143,11 +136,10 @@ test "Q does nothing during a pause, or after it" {
 fn wardens_survey(keys: [Str]) -> List<Text> {
   tab = open_game("Iron Wall")
   tab.set_frame_rate(10)
-  tab.click("Pause")
-  tab.click("Watch the warden")
+  call_warden(tab)
   expect becomes_true(30s, () => caption(tab) == "Swinging from anchor A")
   press(tab, keys)
-  expect becomes_true(30s, () => tab.count(css(".report")) == 1)
+  await_survey(tab, limit: 30s)
   wait(1s)
   press(tab, keys)
   survey = tab.texts(css(".report"))
@@ -214,12 +206,7 @@ fn expect_flick_fits(tab: BrowserTab, width: Int, height: Int) {
 test "on a phone, Flick is beside Clip, and a tap on it does what Q does" {
   set_time_limit(120s)
   (width, height) = each((390, 800), (844, 390))
-  tab = open_blank_tab()
-  tab.add_touch_screen()
-  tab.resize(width, height)
-  tab.visit("/")
-  tab.set_frame_rate(10)
-  tab.tap(cliff_button("Iron Wall"))
+  tab = open_game_on_phone((width, height), cliff: "Iron Wall")
   expect_flick_fits(tab, width, height)
 
   hold(tab, "down", 5500ms)

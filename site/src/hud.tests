@@ -1,5 +1,5 @@
 import test_tabs { css, open_tab, wait }
-import ./playing { hold, lower_to, open_game, open_on_phone, points_of, rope_end }
+import ./playing { hold, lower_to, open_game, open_game_on_phone, points_of, rope_end }
 
 with test_tabs
 
@@ -68,6 +68,6 @@ test "on a phone, a long name and its number stay clear of the advice and the to
 
 test "on the narrowest phone, all of Pause is on the screen" {
   set_time_limit(120s)
-  pause = open_on_phone(320, 568).bounding_box("Pause")
+  pause = open_game_on_phone((320, 568)).bounding_box("Pause")
   expect pause.x + pause.width <= 320.0
 }

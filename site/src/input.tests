@@ -1,6 +1,6 @@
 import test_tabs { BrowserTab, css, wait }
 import ./game { Screen }
-import ./playing { cliff_button, finish, hold, lower_to, open_game, rope_end }
+import ./playing { call_warden, cliff_button, finish, hold, lower_to, open_game, rope_end }
 
 with test_tabs
 
@@ -126,11 +126,7 @@ test "a key that's held from the climb does nothing to a pause that comes meanwh
 fn screen_after(screen: Screen, is_watching: Bool, press: fn(BrowserTab)) -> Text {
   tab = open_game()
   tab.set_frame_rate(10)
-  if is_watching {
-    tab.click("Pause")
-    tab.click("Watch the warden")
-  }
-
+  if is_watching { call_warden(tab) }
   hold(tab, "down", 1s)
   if screen == :paused { tab.click("Pause") }
   if screen == :survey { finish(tab) }

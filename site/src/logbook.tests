@@ -1,7 +1,8 @@
 import test_tabs { BrowserTab, becomes_true, css, wait }
 import ./naming
 import ./playing {
-  count_nests, finish, hold, lower_to, number_shown, open_game, open_title, reach_boat, type_number,
+  call_warden, count_nests, finish, hold, lower_to, number_shown, open_game, open_title, reach_boat,
+  type_number,
 }
 
 test "stars come first, and then time" {
@@ -57,8 +58,7 @@ test "a new best is saved as soon as its survey shows" with test_tabs {
 
 test "the warden's survey isn't the player's" with test_tabs {
   tab = open_game()
-  tab.click("Pause")
-  tab.click("Watch the warden")
+  call_warden(tab)
   expect becomes_true(30s, () => tab.is_visible("The warden's survey"))
   wait(1s)
   tab.click("All cliffs")

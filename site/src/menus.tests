@@ -4,7 +4,8 @@ import test_tabs { BrowserTab, becomes_true, css, open_blank_tab, open_tab, role
 import time
 import ./logbook { Best, Logbook }
 import ./playing {
-  cliff_button, finish, hold, lower_to, number_shown, open_game, open_title, points_of, rope_end,
+  call_warden, cliff_button, finish, hold, lower_to, number_shown, open_game, open_phone,
+  open_title, points_of, rope_end,
 }
 
 with test_tabs
@@ -65,8 +66,7 @@ test "C clips once however long it's held, and unclips when it's pressed again" 
 test "the warden shows a clean way down, and then hands over the rope" {
   set_time_limit(120s)
   tab = open_game("Anvil Cove")
-  tab.click("Pause")
-  tab.click("Watch the warden")
+  call_warden(tab)
   expect becomes_true(40s, () => tab.is_visible("The warden's survey"))
   expect tab.texts(css(".amount"))[..2] == ["4 of 4", "0"]
   expect tab.texts(css(".totals")) == ["In all: 7 eggs and 6 chicks."]
@@ -218,11 +218,7 @@ test "Tab goes through the five, and then through the uncharted coast" {
 test "on a phone with 200 cliffs starred, a finger can start any cliff, with no sideways scrolling" {
   set_time_limit(3m)
   (width, height) = each((390, 800), (844, 390))
-  tab = open_blank_tab()
-  tab.add_touch_screen()
-  tab.resize(width, height)
-  tab.visit("/")
-  tab.set_frame_rate(10)
+  tab = open_phone((width, height))
   star_two_hundred(tab)
   last = css(".starred li:last-child button")
   expect tab.count(css(".starred li")) == 200

@@ -1,6 +1,6 @@
 import test_tabs { BrowserTab, css, open_tab, wait }
 import ./coast { cliffs }
-import ./playing { cliff_button, finish, hold, lower_to, open_game }
+import ./playing { call_warden, cliff_button, finish, hold, lower_to, open_game }
 import ./warden { Warden }
 
 test "each thing that happens is news once" {
@@ -82,8 +82,7 @@ test "on every cliff, a screen reader has just the counts of this descent" with 
   tab = open_game(cliff.name)
   tab.set_frame_rate(10)
   for seconds in [12, 9] {
-    tab.click("Pause")
-    tab.click("Watch the warden")
+    call_warden(tab)
     for _ in 0..seconds {
       wait(1s)
       for nest in cliff.nests {

@@ -1,12 +1,10 @@
-import test_tabs { BrowserTab, becomes_true, css, role, wait }
+import test_tabs { becomes_true, css, role }
 import ./helpers { wardens_descent }
 import ./playing {
-  cliff_button, hold, number_shown, open_game, open_title, points_of, type_number,
+  cliff_button, hold, number_shown, open_game, open_title, points_of, refusal, type_number,
   watch_to_the_boat,
 }
 import ./survey
-
-const refusal = "Uncharted cliffs are numbered 1000 to 3999."
 
 test "the five are kept by name as before, the rest by number, and no two under one key" {
   var keys = Set<Text>()

@@ -6,6 +6,8 @@ import ./geometry { Point }
 import ./vector { Vector }
 import ./warden
 
+pub const refusal = "Uncharted cliffs are numbered 1000 to 3999."
+
 // The corners of a path that's made of straight lines.
 pub fn points_of(tab: BrowserTab, selector: Str) -> List<(Int, Int)> {
   path = tab.attribute(css(selector), "d") else panic("{selector} has no path")
@@ -19,10 +21,21 @@ pub fn rope_end(tab: BrowserTab) -> (Int, Int) {
   points_of(tab, ".rope").last() else panic("there's no rope")
 }
 
-pub fn hold(tab: BrowserTab, key: Str, time: Duration) {
-  tab.key_down(key)
+// What the overview says that the climber is swinging from.
+pub fn caption(tab: BrowserTab) -> Text { tab.texts(css(".overview p")).join("") }
+
+pub fn hold(tab: BrowserTab, key: Str, time: Duration) { hold_all(tab, [key], time) }
+
+fn hold_all(tab: BrowserTab, keys: [Str], time: Duration) {
+  for key in keys { tab.key_down(key) }
   wait(time)
-  tab.key_up(key)
+  for key in keys { tab.key_up(key) }
+}
+
+// Presses some keys in one tick, and lets that tick pass.
+pub fn press(tab: BrowserTab, keys: [Str]) {
+  for key in keys { tab.press(key) }
+  wait(100ms)
 }
 
 pub fn cliff_button(name: Str) -> Text { css(".title button", showing: name) }
@@ -41,33 +54,47 @@ pub fn open_game(cliff: Str = "Thrift Head") -> BrowserTab {
   tab
 }
 
+pub fn open_phone(size: (Int, Int), address: Str = "/") -> BrowserTab {
+  tab = open_blank_tab()
+  tab.add_touch_screen()
+  tab.resize(size.0, size.1)
+  tab.visit(address)
+  tab.set_frame_rate(10)
+  tab
+}
+
+pub fn open_game_on_phone(size: (Int, Int), cliff: Str = "Thrift Head") -> BrowserTab {
+  tab = open_phone(size)
+  tab.tap(cliff_button(cliff))
+  tab
+}
+
 pub fn type_number(tab: BrowserTab, text: Str) {
   tab.type("Cliff number", text)
   tab.click("Start")
 }
 
+pub fn call_warden(tab: BrowserTab) {
+  tab.click("Pause")
+  tab.click("Watch the warden")
+}
+
 // This ends once the warden's survey can be left.
 pub fn watch_to_the_boat(tab: BrowserTab) {
   tab.set_frame_rate(10)
-  tab.click("Pause")
-  tab.click("Watch the warden")
-  expect becomes_true(60s, () => tab.count(css(".report")) == 1)
+  call_warden(tab)
+  await_survey(tab)
   wait(1s)
+}
+
+// This ends just as the survey appears.
+pub fn await_survey(tab: BrowserTab, limit: Duration = 60s) {
+  expect becomes_true(limit, () => tab.count(css(".report")) == 1)
 }
 
 // The number that's shown with the name of the cliff being climbed.
 pub fn number_shown(tab: BrowserTab) -> Int? {
   (try (try tab.texts(css(".tally h1")).first()).cut_text(", No. ").1).to_int()
-}
-
-pub fn open_on_phone(width: Int, height: Int) -> BrowserTab {
-  tab = open_blank_tab()
-  tab.add_touch_screen()
-  tab.resize(width, height)
-  tab.visit("/")
-  tab.set_frame_rate(10)
-  tab.tap(cliff_button("Thrift Head"))
-  tab
 }
 
 // Pays out rope until the climber is at least this far down, and comes to a stop.
@@ -76,12 +103,6 @@ pub fn lower_to(tab: BrowserTab, y: Int) {
   while rope_end(tab).1 < y { wait(50ms) }
   tab.key_up("down")
   wait(500ms)
-}
-
-fn hold_for(tab: BrowserTab, keys: [Str], time: Duration) {
-  for key in keys { tab.key_down(key) }
-  wait(time)
-  for key in keys { tab.key_up(key) }
 }
 
 // Follows the warden's route by the arrow keys, until this many nests are counted.
@@ -99,7 +120,7 @@ pub fn count_nests(tab: BrowserTab, cliff: Cliff, nests: Int) {
       climber = Climber { at, velocity: (at - climber.at) * 20.0 }
       controls = warden.steer(climber, path[path.size - 2], target)
       keys = [["left", "", "right"][controls.run + 1], ["up", "", "down"][controls.feed + 1]]
-      hold_for(tab, keys.filter(key => key != ""), 50ms)
+      hold_all(tab, keys.filter(key => key != ""), 50ms)
     }
   }
 }
@@ -107,7 +128,7 @@ pub fn count_nests(tab: BrowserTab, cliff: Cliff, nests: Int) {
 // This ends just as the survey appears.
 pub fn reach_boat(tab: BrowserTab) {
   tab.key_down("down")
-  expect becomes_true(60s, () => tab.count(css(".report")) == 1)
+  await_survey(tab)
   tab.key_up("down")
 }
 

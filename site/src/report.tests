@@ -1,6 +1,7 @@
 import test_tabs { BoundingBox, BrowserTab, becomes_true, css, wait }
 import ./playing {
-  finish, hold, lower_to, open_game, open_on_phone, points_of, reach_boat, rope_end, swept_strips,
+  await_survey, call_warden, finish, hold, lower_to, open_game, open_game_on_phone, points_of,
+  reach_boat, rope_end, swept_strips,
 }
 
 with test_tabs
@@ -83,7 +84,7 @@ test "the key that took the climber to the boat doesn't scroll the survey, but a
   tab.resize(844, 390)
   tab.set_frame_rate(10)
   tab.key_down("down")
-  expect becomes_true(20s, () => tab.count(css(".report")) == 1)
+  await_survey(tab, limit: 20s)
   for _ in 0..8 { tab.key_repeat("down") }
   tab.key_up("down")
   wait(1s)
@@ -111,8 +112,7 @@ fn touch(tab: BrowserTab, place: BoundingBox) {
 
 test "on a phone, a late tap where any control was leaves the survey showing" {
   set_time_limit(120s)
-  (width, height) = each((390, 800), (844, 390))
-  tab = open_on_phone(width, height)
+  tab = open_game_on_phone(each((390, 800), (844, 390)))
   controls = tab.bounding_boxes(css(".control"))
   expect controls.size == 5
   reach_boat(tab)
@@ -198,11 +198,7 @@ test "no press that begins in a survey's first second takes it away, and a later
 test "the buttons of any survey look unready for just its first second" {
   set_time_limit(120s)
   tab = open_game()
-  if each(false, true) {
-    tab.click("Pause")
-    tab.click("Watch the warden")
-  }
-
+  if each(false, true) { call_warden(tab) }
   reach_boat(tab)
   wait(950ms)
   tab.press("escape")
@@ -213,7 +209,7 @@ test "the buttons of any survey look unready for just its first second" {
 
 test "the finger that paid out to the boat presses nothing when it's lifted" {
   set_time_limit(120s)
-  tab = open_on_phone(390, 800)
+  tab = open_game_on_phone((390, 800))
   tab.finger_down("Pay out", 20.0, 20.0)
   expect becomes_true(20s, () => shows_survey(tab))
   wait(2s)
@@ -242,7 +238,7 @@ test "an early press stays harmless while other keys come, and doesn't hold thos
 
 test "a survey can be scrolled at once, by a key, a wheel or a finger" {
   set_time_limit(120s)
-  tab = open_on_phone(844, 390)
+  tab = open_game_on_phone((844, 390))
   reach_boat(tab)
   match each("key", "wheel", "finger") {
     "key" => tab.press("pagedown")
