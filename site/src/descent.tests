@@ -3,45 +3,27 @@ import random { Rng }
 import ./cliff { crag }
 import ./coast { cliffs }
 import ./explorer { cliff_numbered }
-import ./helpers { at, block, is_taut }
+import ./helpers { at, block, clips_of, descend_to, is_taut, play, wall }
 import ./nest { Alarm, Nest, ticks_per_second }
 import ./spur { Spur }
 import ./survey
 import ./warden { Warden }
-
-const wall = Cliff {
-  name: "Test Wall",
-  advice: "",
-  depth: 3000,
-  par_seconds: 20,
-  stake: at(1500, 0),
-  nests: [Nest { name: "Ledge", at: at(1850, 800), alarm: 200, brood: :eggs(3) }],
-  anchors: [at(1450, 1200)],
-}
-
-fn play(edit descent: Descent, controls: Controls, seconds: Int) {
-  for _ in 0..seconds * ticks_per_second { descent.advance(controls) }
-}
-
-fn lower_to(edit descent: Descent, y: Int) {
-  while descent.rope.end.y < y { descent.advance(Controls { feed: 1 }) }
-  play(edit descent, Controls {}, 1)
-}
+import ./wild { Wild }
 
 test "walking past a nest doesn't count it, but stopping does" {
   var hurried = Descent(wall), patient = Descent(wall)
-  lower_to(edit hurried, 3000)
+  descend_to(edit hurried, 3000)
   expect hurried.is_over() and hurried.counted() == 0 and hurried.sweep.square_meters() == 0
 
-  lower_to(edit patient, 800)
-  play(edit patient, Controls {}, 1)
+  descend_to(edit patient, 800)
+  play(edit patient, Controls {}, 1s)
   expect patient.counted() == 1 and patient.flushed() == 0
 }
 
 test "running sideways far below a nest drags the rope across it" {
   var descent = Descent(wall)
-  lower_to(edit descent, 2400)
-  play(edit descent, Controls { run: 1 }, 4)
+  descend_to(edit descent, 2400)
+  play(edit descent, Controls { run: 1 }, 4s)
   expect descent.watches[0].flush?.culprit == :rope
 }
 
@@ -49,20 +31,20 @@ test "a clip or a spur below the nest keeps the same run off it" {
   is_clipped = each(true, false)
   spurs: List<Spur> = if is_clipped { [] } else { [block("", 1680, 1200)] }
   var descent = Descent(Cliff { ..wall, spurs })
-  lower_to(edit descent, 1200)
+  descend_to(edit descent, 1200)
   descent.advance(Controls { clip: is_clipped })
-  lower_to(edit descent, 2400)
-  play(edit descent, Controls { run: 1 }, 4)
+  descend_to(edit descent, 2400)
+  play(edit descent, Controls { run: 1 }, 4s)
   expect descent.rope.end.x > 2200 and descent.flushed() == 0
 }
 
 test "after a clip, the swing sweeps a sector below the anchor, and nothing more above it" {
   var descent = Descent(wall)
-  lower_to(edit descent, 1200)
+  descend_to(edit descent, 1200)
   descent.advance(Controls { clip: true })
-  lower_to(edit descent, 2400)
+  descend_to(edit descent, 2400)
   (start, before) = (Vector.of(descent.rope.end) - Vector.of(at(1450, 1200)), copy descent.sweep)
-  play(edit descent, Controls { run: 1 }, 2)
+  play(edit descent, Controls { run: 1 }, 2s)
   end = Vector.of(descent.rope.end) - Vector.of(at(1450, 1200))
 
   sector = (end.x.atan2(end.y) - start.x.atan2(start.y)) * end.dot(end) / 2.0 / 10_000.0
@@ -75,7 +57,7 @@ test "an anchor is offered only within reach, and a second press unclips it" {
   var descent = Descent(wall)
   descent.advance(Controls { clip: true })
   expect descent.offer() is none and descent.rope.bends.size == 1
-  lower_to(edit descent, 1200)
+  descend_to(edit descent, 1200)
   expect descent.offer() == :clip(0)
   descent.advance(Controls { clip: true })
   expect descent.offer() == :unclip(0) and descent.rope.pivot().at == at(1450, 1200)
@@ -85,40 +67,40 @@ test "an anchor is offered only within reach, and a second press unclips it" {
 
 test "a climber who clips from above an anchor settles just below it" {
   var descent = Descent(wall)
-  lower_to(edit descent, 1050)
+  descend_to(edit descent, 1050)
   descent.advance(Controls { clip: true })
-  play(edit descent, Controls {}, 4)
+  play(edit descent, Controls {}, 4s)
   expect 1230 < descent.rope.end.y < 1360 and descent.climber.velocity.length() < 1.0
 }
 
 test "after clipping an anchor from one side, the climber goes on nearly straight down" {
   var descent = Descent(wall)
-  lower_to(edit descent, 1200)
+  descend_to(edit descent, 1200)
   descent.advance(Controls { clip: true })
-  lower_to(edit descent, 2400)
+  descend_to(edit descent, 2400)
   expect (descent.rope.end.x - 1450).abs() < 100
 }
 
 test "hauling in takes the climber back up past a spur that the rope is caught on" {
   var descent = Descent(cliffs[1])
-  lower_to(edit descent, 1200)
+  descend_to(edit descent, 1200)
   while descent.rope.end.x < 1700 { descent.advance(Controls { run: 1 }) }
   while descent.rope.end.y < 2000 { descent.advance(Controls { run: 1, feed: 1 }) }
-  play(edit descent, Controls { run: -1 }, 2)
-  play(edit descent, Controls {}, 2)
+  play(edit descent, Controls { run: -1 }, 2s)
+  play(edit descent, Controls {}, 2s)
   expect descent.rope.pivot().hold is :spur(0, _)
 
-  play(edit descent, Controls { feed: -1 }, 15)
+  play(edit descent, Controls { feed: -1 }, 15s)
   expect descent.rope.pivot().hold == :stake and descent.rope.end.y <= 110
 }
 
 test "hauling in stops about a meter from the latest clip" {
   var descent = Descent(cliffs[2])
   anchor = descent.cliff.anchors[0]
-  lower_to(edit descent, anchor.y)
+  descend_to(edit descent, anchor.y)
   descent.advance(Controls { clip: true })
-  lower_to(edit descent, 2100)
-  play(edit descent, Controls { feed: -1 }, 5)
+  descend_to(edit descent, 2100)
+  play(edit descent, Controls { feed: -1 }, 5s)
   expect 80.0 <= (descent.climber.at - Vector.of(anchor)).length() <= 110.0
   expect descent.rope.pivot().hold == :anchor(0) and descent.climber.velocity.length() < 1.0
 }
@@ -173,10 +155,10 @@ test "round any spur, and after any rests, hauling in never stalls until a meter
     }
 
     for _ in 0..rng.between(10, 200) { descent.advance(Controls { feed: -1 }) }
-    if rng.chance(0.5) { play(edit descent, Controls {}, 1) }
+    if rng.chance(0.5) { play(edit descent, Controls {}, 1s) }
   }
 
-  play(edit descent, Controls { feed: -1 }, 5)
+  play(edit descent, Controls { feed: -1 }, 5s)
   expect descent.rope.pivot().hold is not :spur(..) and 80.0 <= rope_out(descent) <= 110.0
 }
 
@@ -242,16 +224,16 @@ fn is_swept(descent: Descent, x: Int, y: Int) -> Bool {
 
 test "a swing in the air sweeps the face below it" {
   var descent = Descent(wall)
-  lower_to(edit descent, 2400)
+  descend_to(edit descent, 2400)
   descent.advance(Controls { kick: true })
-  play(edit descent, Controls { run: -1 }, 1)
+  play(edit descent, Controls { run: -1 }, 1s)
   expect descent.climber.is_airborne() and descent.rope.end.x < 1440
   expect is_swept(descent, 1460, 2000) and not is_swept(descent, 1430, 2000)
 }
 
 test "reaching over to clip sweeps the triangle between the rope and the anchor" {
   var descent = Descent(Cliff { ..wall, anchors: [at(1340, 1200)] })
-  lower_to(edit descent, 1200)
+  descend_to(edit descent, 1200)
   descent.advance(Controls { clip: true })
 
   // Halfway down to the anchor, the rope has moved half of those 160 cm.
@@ -263,8 +245,8 @@ test "reaching over to clip sweeps the triangle between the rope and the anchor"
 
 test "a swing that catches on a spur leaves no gap in the swept area" {
   var descent = Descent(Cliff { ..wall, spurs: [block("", 1680, 1200)] })
-  lower_to(edit descent, 2400)
-  play(edit descent, Controls { run: 1 }, 2)
+  descend_to(edit descent, 2400)
+  play(edit descent, Controls { run: 1 }, 2s)
   expect descent.rope.pivot().at == at(1580, 1300)
   for strip in descent.sweep.strips[5..200] {
     expect strip.stretches.size == 1 and strip.stretches[0].left == 1500
@@ -277,11 +259,11 @@ test "a swing that catches on a spur leaves no gap in the swept area" {
 fn clipped_on(cliff: Cliff, y: Int) -> Descent {
   var descent = Descent(cliff)
   for anchor in cliff.anchors {
-    lower_to(edit descent, anchor.y)
+    descend_to(edit descent, anchor.y)
     descent.advance(Controls { clip: true })
   }
 
-  lower_to(edit descent, y)
+  descend_to(edit descent, y)
   descent
 }
 
@@ -330,7 +312,7 @@ test "C in the same tick overrules a flick, even with no anchor in reach" {
 
 test "a flick waits until the rope is off a spur that it caught on since the clip" {
   var descent = clipped_on(Cliff { ..wall, spurs: [block("the Ear", 1680, 1800)] }, 2600)
-  play(edit descent, Controls { run: 1 }, 2)
+  play(edit descent, Controls { run: 1 }, 2s)
   expect descent.rope.pivot().hold is :spur(..)
   expect_no_flick(descent)
 
@@ -358,10 +340,10 @@ test "the flicked rope catches on a spur that the clip had kept it from" {
 test "the flicked rope comes off a spur that the clip had kept it on" {
   var descent =
     Descent(Cliff { ..wall, spurs: [block("the Ear", 1650, 600)], anchors: [at(1900, 1500)] })
-  lower_to(edit descent, 1500)
+  descend_to(edit descent, 1500)
   while descent.offer() is none { descent.advance(Controls { run: 1 }) }
   descent.advance(Controls { clip: true })
-  lower_to(edit descent, 2800)
+  descend_to(edit descent, 2800)
   while descent.rope.end.x > 1450 { descent.advance(Controls { run: -1 }) }
   descent.advance(Controls { flick: true })
   expect descent.rope.path() == [at(1500, 0), descent.rope.end]
@@ -384,7 +366,7 @@ test "a flick sweeps all that the rope crosses, and flushes a bird there or wher
 
 test "with a flick halfway through the look, Rust Streak is counted at the very same tick" {
   var left_alone = Descent(cliffs[2])
-  lower_to(edit left_alone, 1620)
+  descend_to(edit left_alone, 1620)
   left_alone.advance(Controls { clip: true })
   while left_alone.watches[2].look.size < nest.look_ticks / 2 {
     left_alone.advance(Controls { feed: if left_alone.rope.end.y < 2380 { 1 } else { 0 } })
@@ -393,8 +375,8 @@ test "with a flick halfway through the look, Rust Streak is counted at the very 
   var flicked = copy left_alone
   flicked.advance(Controls { flick: true })
   left_alone.advance(Controls {})
-  play(edit flicked, Controls {}, 1)
-  play(edit left_alone, Controls {}, 1)
+  play(edit flicked, Controls {}, 1s)
+  play(edit left_alone, Controls {}, 1s)
   expect left_alone.rope.is_clipped_to(0) and not flicked.rope.is_clipped_to(0)
   expect flicked.watches[2].is_counted() and flicked.watches[2] == left_alone.watches[2]
 }
@@ -464,19 +446,22 @@ test "in wild play, a flick flushes just the birds that the rope comes too near 
   cliff = each(cliffs[2], cliffs[4], cliff_numbered(2166), cliff_numbered(3000))
   var rng = random.new(1), jumped = 0
   for _ in 0..4 {
-    var descent = Descent(cliff), warden = Warden(), wild = Controls { feed: 1 }
-    while descent.rope.end.y < cliff.depth - 50 and descent.ticks < 40 * ticks_per_second {
-      if rng.chance(0.005) {
-        wild = Controls { run: rng.between(-1, 1), feed: rng.between(0, 1) }
-      }
+    var descent = Descent(cliff), warden = Warden()
+    var wild = Wild {
+      feeds: [0, 1],
+      kick_chance: 0.0,
+      change_chance: 0.005,
+      held: Controls { feed: 1 },
+    }
 
-      is_clipped = descent.rope.bends.any(bend => bend.hold is :anchor(_))
-      descent.advance(if is_clipped { wild } else { warden.decide(descent) })
+    while descent.rope.end.y < cliff.depth - 50 and descent.ticks < 40 * ticks_per_second {
+      controls = wild.decide(edit rng)
+      descent.advance(if clips_of(descent) > 0 { controls } else { warden.decide(descent) })
       if descent.ticks % 60 != 0 or not descent.can_flick() { continue }
 
       crowded = among_birds(descent, edit rng)
       if crowded.can_flick() {
-        jumped += expect_fair_flick(crowded, Controls { ..wild, kick: rng.chance(0.3) })
+        jumped += expect_fair_flick(crowded, Controls { ..controls, kick: rng.chance(0.3) })
       }
     }
   }

@@ -44,7 +44,12 @@ pub fn expect_well_laid_out(cliff: Cliff) {
     for (other, other_radius) in all[..i] { expect distance(center, other) > radius + other_radius }
   }
 
-  // The proofs about the rope take a spur to be convex and clockwise, round its center.
+  expect_convex_spurs(cliff)
+  expect nests_out_of_line(cliff) > 0
+}
+
+// The proofs about the rope take a spur to be convex and clockwise, round its center.
+pub fn expect_convex_spurs(cliff: Cliff) {
   for spur in cliff.spurs {
     for i, corner in spur.corners {
       next = spur.corner_after(i)
@@ -52,8 +57,6 @@ pub fn expect_well_laid_out(cliff: Cliff) {
       expect spur.corners.count(other => side(corner, next, other) > 0) == spur.corners.size - 2
     }
   }
-
-  expect nests_out_of_line(cliff) > 0
 }
 
 // A flick leans away from a corner that the rope lies exactly against. It couldn't from two at

@@ -1,7 +1,11 @@
+// Helpers for the tests of the rules, which need no page.
 import ./cliff { Cliff }
+import ./climber { Controls }
+import ./coast { cliffs }
 import ./descent { Descent }
+import ./explorer { cliff_numbered }
 import ./geometry { Cm, Point, side }
-import ./nest { ticks_per_second }
+import ./nest { Nest, ticks_per_second }
 import ./rope { Rope }
 import ./spur { Spur }
 import ./warden { Warden }
@@ -13,6 +17,31 @@ pub fn block(name: Str, x: Cm, y: Cm, half: Cm = 100) -> Spur {
   (left, right, top, bottom) = (x - half, x + half, y - half, y + half)
   corners: List<Point> = [at(left, top), at(right, top), at(right, bottom), at(left, bottom)]
   Spur { name, center: at(x, y), corners }
+}
+
+pub const wall = Cliff {
+  name: "Test Wall",
+  advice: "",
+  depth: 3000,
+  par_seconds: 20,
+  stake: at(1500, 0),
+  nests: [Nest { name: "Ledge", at: at(1850, 800), alarm: 200, brood: :eggs(3) }],
+  anchors: [at(1450, 1200)],
+}
+
+// One of the five by its place in the list, or an uncharted cliff by its number.
+pub fn cliff_known_as(id: Int) -> Cliff {
+  if id < cliffs.size { cliffs[id] } else { cliff_numbered(id) }
+}
+
+pub fn play(edit descent: Descent, controls: Controls, time: Duration) {
+  for _ in 0..time.ms() * ticks_per_second / 1000 { descent.advance(controls) }
+}
+
+// Pays out rope until the climber is at least this far down, and rests for a second.
+pub fn descend_to(edit descent: Descent, y: Int) {
+  while descent.rope.end.y < y { descent.advance(Controls { feed: 1 }) }
+  play(edit descent, Controls {}, 1s)
 }
 
 pub fn wardens_descent(cliff: Cliff) -> Descent {
@@ -36,4 +65,8 @@ pub fn is_taut(rope: Rope) -> Bool {
   }
 
   true
+}
+
+pub fn clips_of(descent: Descent) -> Int {
+  descent.rope.bends.count(bend => bend.hold is :anchor(_))
 }

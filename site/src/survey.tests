@@ -1,6 +1,6 @@
 import ./climber { Controls }
 import ./coast { cliffs }
-import ./helpers { at, block }
+import ./helpers { at, block, play }
 import ./warden { Warden }
 
 test "a time is rounded up to a tenth of a second" {
@@ -8,23 +8,23 @@ test "a time is rounded up to a tenth of a second" {
 }
 
 // The warden surveys Thrift Head, and `ending` takes over once every nest is counted.
-fn finished(ending: Controls, seconds: Int) -> Descent {
+fn finished(ending: Controls, time: Duration) -> Descent {
   var descent = Descent(cliffs[0]), warden = Warden()
   while descent.counted() < 3 { descent.advance(warden.decide(descent)) }
-  for _ in 0..seconds * ticks_per_second { descent.advance(ending) }
+  play(edit descent, ending, time)
   while not descent.is_over() { descent.advance(Controls { feed: 1 }) }
   descent
 }
 
 test "dawdling costs one star, and flushing a bird costs two" {
-  expect stars(finished(Controls {}, 0)) == 3
-  expect stars(finished(Controls {}, 10)) == 2
-  expect stars(finished(Controls { run: 1 }, 2)) == 1
+  expect stars(finished(Controls {}, 0s)) == 3
+  expect stars(finished(Controls {}, 10s)) == 2
+  expect stars(finished(Controls { run: 1 }, 2s)) == 1
 }
 
 test "only counted nests are added up" {
   expect totals(Descent(cliffs[0]).watches) == "0 eggs and 0 chicks"
-  expect totals(finished(Controls {}, 0).watches) == "9 eggs and 3 chicks"
+  expect totals(finished(Controls {}, 0s).watches) == "9 eggs and 3 chicks"
 }
 
 test "the rope's story tells each catch once, in order" {
@@ -43,7 +43,7 @@ test "the rope's story tells each catch once, in order" {
 }
 
 test "a flush is put down to the climber, if the climber was too close" {
-  watches = finished(Controls { run: 1 }, 2).watches
+  watches = finished(Controls { run: 1 }, 2s).watches
   expect disturbance(watches[1]) is none
   expect (disturbance(watches[2]) else "").starts_with("Flushed by the climber at 1")
 }
