@@ -9,8 +9,7 @@ import ./nest { ticks_per_second }
 import ./news
 import ./survey
 import ./warden { Warden }
-import ./wild { Wild, astray }
-import ./wrapping { Bend }
+import ./wild { Wild }
 
 test "every cliff can be surveyed in full, within par, without flushing a bird" {
   cliff = cliffs[each(0..cliffs.size)]
@@ -42,15 +41,6 @@ test "no two anchors are within reach at once" {
 
 test "no rope from an anchor can be pinched between two spurs" {
   for cliff in cliffs { expect_no_pinch(cliff) }
-}
-
-// The claims would let the climber be stuck anywhere.
-test "from anywhere, hauling in ends about a meter from the latest clip, or else from the stake" {
-  set_time_limit(120s)
-  var descent = astray(cliff_known_as(each(1, 2, 3, 4, 1004, 2417, 3999)), each(0..30))
-  fixing = descent.rope.bends.last_where(bend => bend.hold is not :spur(..)) else panic("no stake")
-  play(edit descent, Controls { feed: -1 }, 40s)
-  expect_hauled_to(descent, fixing)
 }
 
 // The claims would let the rope refuse every flick, and say nothing about slack.
@@ -111,33 +101,4 @@ test "on 2507, a flick flushes the bird that the rope crosses, and the one where
   descent.advance(Controls { flick: true })
   expect disturbances(descent).sorted()
     == ["The Loft: Flushed by the rope at 20.9 s", "The Scullery: Flushed by the rope at 20.9 s"]
-}
-
-fn expect_hauled_to(descent: Descent, fixing: Bend) {
-  expect descent.rope.pivot() == fixing and is_within(descent.rope.end, 0, fixing.at, 111)
-  expect not is_within(descent.rope.end, 0, fixing.at, 79)
-}
-
-test "on 2984, hauling in takes the climber round the Mallet" {
-  var descent = Descent(cliff_numbered(2984))
-  play(edit descent, Controls { feed: 1 }, 2s)
-  play(edit descent, Controls { run: 1 }, 2s)
-  play(edit descent, Controls { run: 1, feed: 1 }, 4s)
-  play(edit descent, Controls {}, 2s)
-  expect survey.name_of(descent.rope, descent.rope.pivot().hold) == "the Mallet"
-  play(edit descent, Controls { feed: -1 }, 20s)
-  expect_hauled_to(descent, descent.rope.bends[0])
-}
-
-test "on 2005, hauling in takes the climber round the Tusk, after a rest beside it" {
-  var descent = Descent(cliff_numbered(2005))
-  play(edit descent, Controls { feed: 1 }, 2500ms)
-  play(edit descent, Controls { run: 1 }, 3s)
-  play(edit descent, Controls { run: 1, feed: 1 }, 4500ms)
-  play(edit descent, Controls {}, 2s)
-  play(edit descent, Controls { feed: -1 }, 2750ms)
-  play(edit descent, Controls {}, 1s)
-  expect survey.name_of(descent.rope, descent.rope.pivot().hold) == "the Tusk"
-  play(edit descent, Controls { feed: -1 }, 20s)
-  expect_hauled_to(descent, descent.rope.bends[0])
 }

@@ -1,6 +1,4 @@
-import math { tau }
 import random { Rng }
-import ./cliff { crag }
 import ./coast { cliffs }
 import ./explorer { cliff_numbered }
 import ./helpers { at, block, clips_of, descend_to, is_taut, play, wall }
@@ -9,6 +7,11 @@ import ./spur { Spur }
 import ./survey
 import ./warden { Warden }
 import ./wild { Wild }
+
+// Only this file can put a descent together from its parts, so it does that for the others.
+pub fn with_rope(descent: Descent, rope: Rope) -> Descent {
+  Descent { ..descent, rope, climber: Climber { at: Vector.of(rope.end) } }
+}
 
 test "walking past a nest doesn't count it, but stopping does" {
   var hurried = Descent(wall), patient = Descent(wall)
@@ -79,87 +82,6 @@ test "after clipping an anchor from one side, the climber goes on nearly straigh
   descent.advance(Controls { clip: true })
   descend_to(edit descent, 2400)
   expect (descent.rope.end.x - 1450).abs() < 100
-}
-
-test "hauling in takes the climber back up past a spur that the rope is caught on" {
-  var descent = Descent(cliffs[1])
-  descend_to(edit descent, 1200)
-  while descent.rope.end.x < 1700 { descent.advance(Controls { run: 1 }) }
-  while descent.rope.end.y < 2000 { descent.advance(Controls { run: 1, feed: 1 }) }
-  play(edit descent, Controls { run: -1 }, 2s)
-  play(edit descent, Controls {}, 2s)
-  expect descent.rope.pivot().hold is :spur(0, _)
-
-  play(edit descent, Controls { feed: -1 }, 15s)
-  expect descent.rope.pivot().hold == :stake and descent.rope.end.y <= 110
-}
-
-test "hauling in stops about a meter from the latest clip" {
-  var descent = Descent(cliffs[2])
-  anchor = descent.cliff.anchors[0]
-  descend_to(edit descent, anchor.y)
-  descent.advance(Controls { clip: true })
-  descend_to(edit descent, 2100)
-  play(edit descent, Controls { feed: -1 }, 5s)
-  expect 80.0 <= (descent.climber.at - Vector.of(anchor)).length() <= 110.0
-  expect descent.rope.pivot().hold == :anchor(0) and descent.climber.velocity.length() < 1.0
-}
-
-// The climber has gone round a spur of any shape, either way, by up to a turn and a half. On the
-// way they may have clipped an anchor, on any side of it.
-fn led_round_a_spur(edit rng: Rng) -> Descent {
-  center = at(rng.between(900, 2100), rng.between(900, 1500))
-  spur = crag("", center.x, center.y, F64(rng.between(130, 220)), F64(rng.between(130, 220)))
-  (turn, radius) = (if rng.chance(0.5) { tau } else { -tau }, F64(rng.between(400, 700)))
-  way = List.filled_by(rng.between(1, 54), step => {
-    angle = turn * F64(step) / 36.0
-    (Vector.of(center) + Vector { x: angle.sin(), y: -angle.cos() } * radius).rounded()
-  })
-
-  (clip_step, is_clipped) = (rng.below(way.size), rng.chance(0.5))
-  start = Descent(Cliff { ..wall, nests: [], spurs: [spur], anchors: [way[clip_step]] })
-  var rope = start.rope
-  for step, point in way {
-    expect rope.move_to(point)
-    if is_clipped and step == clip_step { expect rope.clip(0, point) }
-  }
-
-  Descent { ..start, rope, climber: Climber { at: Vector.of(rope.end) } }
-}
-
-// How much rope there is between the climber and the latest clip, or else the stake.
-fn rope_out(descent: Descent) -> F64 {
-  var length = 0.0, below = descent.climber.at
-  for bend in reverse descent.rope.bends {
-    length += (below - Vector.of(bend.at)).length()
-    below = Vector.of(bend.at)
-    if bend.hold is not :spur(..) { break }
-  }
-
-  length
-}
-
-test "round any spur, and after any rests, hauling in never stalls until a meter is left" {
-  set_time_limit(120s)
-
-  // With the seed 10,429, the haul slows to a crawl without quite stopping.
-  var rng = random.new(each(0, 10_000) + each(0..430)), descent = led_round_a_spur(edit rng)
-  while rope_out(descent) > 110.0 {
-    var steady = copy descent, ticks = 0
-    while rope_out(steady) > max(rope_out(descent) - 100.0, 110.0) {
-      steady.advance(Controls { feed: -1 })
-
-      // Someone who has dropped past their anchor has to be brought to a stop first.
-      if steady.climber.velocity.y < 300.0 { ticks += 1 }
-      expect ticks <= 3 * ticks_per_second and not steady.is_over()
-    }
-
-    for _ in 0..rng.between(10, 200) { descent.advance(Controls { feed: -1 }) }
-    if rng.chance(0.5) { play(edit descent, Controls {}, 1s) }
-  }
-
-  play(edit descent, Controls { feed: -1 }, 5s)
-  expect descent.rope.pivot().hold is not :spur(..) and 80.0 <= rope_out(descent) <= 110.0
 }
 
 // Bounds straight down over a nest until its bird flushes. This gives the culprit, and the climber
