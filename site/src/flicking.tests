@@ -190,25 +190,9 @@ test "only a cliff with anchors has a Flick button" {
   expect tab.is_visible("Kick") and not tab.is_visible("Flick")
 }
 
-fn expect_flick_fits(tab: BrowserTab, width: Int, height: Int) {
-  (flick, clip) = (tab.bounding_box("Flick"), tab.bounding_box(css(".clip")))
-  expect flick.y == clip.y and 0.0 < flick.x - (clip.x + clip.width) < 10.0
-  for other in ["Run left", "Run right", "Pay out", "Haul in", "Kick", css(".tools")] {
-    expect not flick.overlaps(tab.bounding_box(other))
-  }
-
-  for box in [flick, tab.bounding_box("Run left")] {
-    expect 0.0 <= box.x and box.x + box.width <= F64(width)
-    expect 0.0 <= box.y and box.y + box.height <= F64(height)
-  }
-}
-
-test "on a phone, Flick is beside Clip, and a tap on it does what Q does" {
+test "on a phone, a tap on Flick does what Q does" {
   set_time_limit(120s)
-  (width, height) = each((390, 800), (844, 390))
-  tab = open_game_on_phone((width, height), cliff: "Iron Wall")
-  expect_flick_fits(tab, width, height)
-
+  tab = open_game_on_phone(each((390, 800), (844, 390)), cliff: "Iron Wall")
   hold(tab, "down", 5500ms)
   tab.tap("Clip")
   hold(tab, "down", 3700ms)
@@ -216,15 +200,4 @@ test "on a phone, Flick is beside Clip, and a tap on it does what Q does" {
   expect 2550 < rope_end(tab).1 < 2650 and looks_ready(tab, "Flick")
   tab.tap("Flick")
   expect story_at_the_boat(tab) == "The rope clipped to anchor A, unclipped from anchor A."
-}
-
-test "in the narrowest window that has the buttons in a row, they all fit" {
-  set_time_limit(120s)
-  tab = open_game("Iron Wall")
-  tab.resize(704, 600)
-  tab.set_frame_rate(10)
-  hold(tab, "down", 5500ms)
-  press(tab, ["c"])
-  expect tab.is_visible("Unclip")
-  expect_flick_fits(tab, 704, 600)
 }

@@ -1,5 +1,6 @@
-import test_tabs { css, open_tab, wait }
-import ./playing { hold, lower_to, open_game, open_game_on_phone, points_of, rope_end }
+// What's shown over a descent, and where. test/phones.mjs measures its buttons on more screens.
+import test_tabs { BrowserTab, css, open_tab, wait }
+import ./playing { hold, lower_to, open_game, open_game_on_phone, points_of, press }
 
 with test_tabs
 
@@ -28,34 +29,6 @@ test "the overview shows the same rope as the cliff, and names the spur that it'
   expect tab.texts(css(".overview b")) == ["the stake"]
 }
 
-test "a button acts while it's held, and lets go if the pointer slides off and lifts" {
-  tab = open_game()
-  tab.point_at("Pay out", 5.0, 5.0)
-  tab.pointer_down()
-  wait(1s)
-  tab.point_at(css(".tally"), 5.0, 5.0)
-  tab.pointer_up()
-  wait(500ms)
-  stopped = rope_end(tab)
-  wait(1s)
-  expect stopped.1 > 400 and rope_end(tab) == stopped
-}
-
-test "of two keys for one move, either keeps it going" {
-  tab = open_game()
-  tab.key_down("down")
-  hold(tab, "s", 1s)
-  wait(1s)
-  expect rope_end(tab).1 > 650
-}
-
-test "a kick pays out rope twice as fast, however short the tap" {
-  tab = open_game()
-  tab.press("space")
-  hold(tab, "down", 1800ms)
-  expect rope_end(tab).1 > 950
-}
-
 test "on a phone, a long name and its number stay clear of the advice and the tools" {
   set_time_limit(120s)
   (width, height) = each((360, 700), (667, 375), (844, 390))
@@ -70,4 +43,34 @@ test "on the narrowest phone, all of Pause is on the screen" {
   set_time_limit(120s)
   pause = open_game_on_phone((320, 568)).bounding_box("Pause")
   expect pause.x + pause.width <= 320.0
+}
+
+fn expect_flick_fits(tab: BrowserTab, width: Int, height: Int) {
+  (flick, clip) = (tab.bounding_box("Flick"), tab.bounding_box(css(".clip")))
+  expect flick.y == clip.y and 0.0 < flick.x - (clip.x + clip.width) < 10.0
+  for other in ["Run left", "Run right", "Pay out", "Haul in", "Kick", css(".tools")] {
+    expect not flick.overlaps(tab.bounding_box(other))
+  }
+
+  for box in [flick, tab.bounding_box("Run left")] {
+    expect 0.0 <= box.x and box.x + box.width <= F64(width)
+    expect 0.0 <= box.y and box.y + box.height <= F64(height)
+  }
+}
+
+test "on a phone, Flick is beside Clip" {
+  set_time_limit(120s)
+  (width, height) = each((390, 800), (844, 390))
+  expect_flick_fits(open_game_on_phone((width, height), cliff: "Iron Wall"), width, height)
+}
+
+test "in the narrowest window that has the buttons in a row, they all fit" {
+  set_time_limit(120s)
+  tab = open_game("Iron Wall")
+  tab.resize(704, 600)
+  tab.set_frame_rate(10)
+  hold(tab, "down", 5500ms)
+  press(tab, ["c"])
+  expect tab.is_visible("Unclip")
+  expect_flick_fits(tab, 704, 600)
 }

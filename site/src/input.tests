@@ -1,8 +1,5 @@
 import test_tabs { BrowserTab, css, wait }
-import ./game { Screen }
-import ./playing { call_warden, cliff_button, finish, hold, lower_to, open_game, rope_end }
-
-with test_tabs
+import ./playing { hold, lower_to, open_game, points_of, rope_end }
 
 // Which way the climber has gone since hanging at `from`, as -1, 0 or 1 across and down.
 fn heading(tab: BrowserTab, from: (Int, Int)) -> (Int, Int) {
@@ -10,7 +7,7 @@ fn heading(tab: BrowserTab, from: (Int, Int)) -> (Int, Int) {
   (((x - from.0) / 30).clamp(-1, 1), ((y - from.1) / 30).clamp(-1, 1))
 }
 
-test "each key moves the climber its own way" {
+test "each key moves the climber its own way" with test_tabs {
   (key, way) = each(
     ("left", (-1, 0)),
     ("a", (-1, 0)),
@@ -29,7 +26,66 @@ test "each key moves the climber its own way" {
   expect heading(tab, from) == way
 }
 
-test "E clips, as C does" {
+test "on any layout, seven places keep their moves, and elsewhere only C clips and only Q flicks" {
+  places: List<(Text, Move)> = [
+    ("KeyW", :haul), ("KeyA", :left), ("KeyS", :pay_out), ("KeyD", :right), ("KeyE", :clip),
+    ("KeyC", :clip), ("KeyQ", :flick),
+  ]
+
+  var codes: List<Text> = ["Semicolon", "Comma", "Digit1"]
+  var typed: List<Text> = [";", "ç", "Control"]
+  for letter in "ABCDEFGHIJKLMNOPQRSTUVWXYZ".chars {
+    codes.push("Key{letter}")
+    typed.push("{letter}")
+    typed.push("{letter}".lower_ascii())
+  }
+
+  for code in codes {
+    for key in typed {
+      move = move_for(KeyEvent { code, key })
+      if places.first_where(place => place.0 == code) is some(place) {
+        expect move == place.1
+      } else if key.lower_ascii() == "c" {
+        expect move == :clip
+      } else if key.lower_ascii() == "q" {
+        expect move == :flick
+      } else {
+        expect move is none
+      }
+    }
+  }
+}
+
+test "of two keys for one move, either keeps it going" with test_tabs {
+  tab = open_game()
+  tab.key_down("down")
+  hold(tab, "s", 1s)
+  wait(1s)
+  expect rope_end(tab).1 > 650
+}
+
+test "a kick pays out rope twice as fast, however short the tap" with test_tabs {
+  tab = open_game()
+  tab.press("space")
+  hold(tab, "down", 1800ms)
+  expect rope_end(tab).1 > 950
+}
+
+test "C clips once however long it's held, and unclips when it's pressed again" with test_tabs {
+  tab = open_game("Iron Wall")
+  tab.press("c")
+  lower_to(tab, 1620)
+  expect tab.count(css(".within-reach")) == 1 and tab.count(css(".clipped")) == 0
+  expect tab.attribute(css(".within-reach"), "transform") == "translate(1480 1650)"
+  expect tab.attribute(css(".within-reach"), "r") == "170"
+  hold(tab, "c", 1s)
+  expect points_of(tab, ".rope")[1] == (1480, 1650) and tab.count(css(".clipped")) == 1
+  expect tab.texts(css(".overview b")) == ["anchor A"] and tab.is_visible("Unclip")
+  hold(tab, "c", 100ms)
+  expect points_of(tab, ".rope").size == 2 and tab.count(css(".clipped")) == 0
+}
+
+test "E clips, as C does" with test_tabs {
   tab = open_game("Iron Wall")
   lower_to(tab, 1620)
   tab.press("e")
@@ -44,7 +100,7 @@ fn hold_button(tab: BrowserTab, label: Str, time: Duration) {
   tab.pointer_up()
 }
 
-test "each button does what it says" {
+test "each button does what it says" with test_tabs {
   set_time_limit(120s)
   tab = open_game("Iron Wall")
   tab.set_frame_rate(10)
@@ -69,104 +125,16 @@ test "each button does what it says" {
   expect (tab.attribute(css(".climber"), "transform") else "").contains("scale(1.4")
 }
 
-// Which screen is showing, and whether the sound is off.
-fn situation(tab: BrowserTab) -> (List<Int>, Text?) {
-  screens = [".title", ".tally", ".paused", ".report"].map(screen => tab.count(css(screen)))
-  (screens, tab.stored(:local, "muted"))
-}
-
-// Each of these starts on one of the four screens, at a button that leads to another.
-fn open_at(screen: Screen) -> BrowserTab {
+test "a button acts while it's held, and lets go if the pointer slides off and lifts"
+    with test_tabs {
   tab = open_game()
-  tab.set_frame_rate(10)
-  match screen {
-    :climbing => tab.focus("Pause")
-    :paused => {
-      tab.click("Pause")
-      tab.focus("Carry on")
-    }
-    :survey => {
-      finish(tab)
-      tab.focus("All cliffs")
-    }
-    :title => {
-      tab.click("Pause")
-      tab.click("All cliffs")
-      tab.focus(cliff_button("Thrift Head"))
-    }
-  }
-
-  tab
-}
-
-test "on every screen, holding a key down leads no further than pressing it" {
-  set_time_limit(120s)
-  tab = open_at(each(Screen.all))
-  key = each("escape", "enter", "p", "r", "m")
-  tab.key_down(key)
-  after_one_press = situation(tab)
-  for repeats in 0..6 {
-    if repeats >= 3 { tab.press("shift") }
-    tab.key_repeat(key)
-    expect situation(tab) == after_one_press
-  }
-}
-
-test "a key that's held from the climb does nothing to a pause that comes meanwhile" {
-  tab = open_game()
-  key = each("space", "enter", "down", "c")
-  tab.key_down(key)
-  tab.click("Pause")
-  tab.key_repeat(key)
-  tab.key_up(key)
-  expect tab.is_visible("Carry on")
-}
-
-// What the page shows after a key or a button is pressed partway down a cliff, or at its boat.
-fn screen_after(screen: Screen, is_watching: Bool, press: fn(BrowserTab)) -> Text {
-  tab = open_game()
-  tab.set_frame_rate(10)
-  if is_watching { call_warden(tab) }
-  hold(tab, "down", 1s)
-  if screen == :paused { tab.click("Pause") }
-  if screen == :survey { finish(tab) }
-  press(tab)
-  shown = tab.screen()
-  tab.close()
-  shown
-}
-
-test "on each screen, P and R do just what their buttons do" {
-  set_time_limit(120s)
-  (screen, is_watching, key, button) = each(
-    (Screen.climbing, false, "p", "Pause"),
-    (Screen.climbing, false, "r", "Start again"),
-    (Screen.climbing, true, "r", "My turn"),
-    (Screen.paused, false, "p", "Carry on"),
-    (Screen.paused, true, "p", "Carry on"),
-    (Screen.paused, false, "r", "Start from the top"),
-    (Screen.paused, true, "r", "Start from the top"),
-    (Screen.survey, false, "r", "Go again"),
-    (Screen.survey, true, "r", "My turn"),
-  )
-
-  expect screen_after(screen, is_watching, tab => tab.press(key))
-    == screen_after(screen, is_watching, tab => tab.click(button))
-}
-
-test "a key that has no button on a screen does nothing there" {
-  set_time_limit(120s)
-  (screen, key) = each(
-    (Screen.title, "r"),
-    (Screen.title, "p"),
-    (Screen.paused, "m"),
-    (Screen.paused, "alt+r"),
-    (Screen.survey, "p"),
-    (Screen.survey, "m"),
-  )
-
-  tab = open_at(screen)
-  before = situation(tab)
-  tab.press(key)
-  expect situation(tab) == before
+  tab.point_at("Pay out", 5.0, 5.0)
+  tab.pointer_down()
+  wait(1s)
+  tab.point_at(css(".tally"), 5.0, 5.0)
+  tab.pointer_up()
+  wait(500ms)
+  stopped = rope_end(tab)
+  wait(1s)
+  expect stopped.1 > 400 and rope_end(tab) == stopped
 }

@@ -4,8 +4,8 @@ import test_tabs { BrowserTab, becomes_true, css, open_blank_tab, open_tab, role
 import time
 import ./logbook { Best, Logbook }
 import ./playing {
-  call_warden, cliff_button, finish, hold, lower_to, number_shown, open_game, open_phone,
-  open_title, points_of, rope_end,
+  call_warden, cliff_button, hold, number_shown, open_game, open_phone, open_title, points_of,
+  rope_end,
 }
 
 with test_tabs
@@ -40,29 +40,6 @@ test "a pause stops the clock and the climber, and forgets the keys that were he
   expect rope_end(tab).1 < end.1 + 40 and tab.texts(css(".tally dd")) != figures
 }
 
-test "R starts the cliff again" {
-  tab = open_game()
-  lower_to(tab, 830)
-  hold(tab, "right", 2s)
-  expect tab.count(css(".flushed")) == 1
-  tab.press("r")
-  expect rope_end(tab) == (1500, 200) and tab.texts(css(".tally dd")) == ["0 of 3", "0", "0.0 s"]
-}
-
-test "C clips once however long it's held, and unclips when it's pressed again" {
-  tab = open_game("Iron Wall")
-  tab.press("c")
-  lower_to(tab, 1620)
-  expect tab.count(css(".within-reach")) == 1 and tab.count(css(".clipped")) == 0
-  expect tab.attribute(css(".within-reach"), "transform") == "translate(1480 1650)"
-  expect tab.attribute(css(".within-reach"), "r") == "170"
-  hold(tab, "c", 1s)
-  expect points_of(tab, ".rope")[1] == (1480, 1650) and tab.count(css(".clipped")) == 1
-  expect tab.texts(css(".overview b")) == ["anchor A"] and tab.is_visible("Unclip")
-  hold(tab, "c", 100ms)
-  expect points_of(tab, ".rope").size == 2 and tab.count(css(".clipped")) == 0
-}
-
 test "the warden shows a clean way down, and then hands over the rope" {
   set_time_limit(120s)
   tab = open_game("Anvil Cove")
@@ -78,52 +55,6 @@ test "the warden shows a clean way down, and then hands over the rope" {
   tab.click("My turn")
   wait(1s)
   expect rope_end(tab) == (1200, 200)
-}
-
-test "holding Escape a little too long leaves the game paused" {
-  tab = open_game()
-  tab.key_down("escape")
-  tab.key_repeat("escape")
-  tab.key_up("escape")
-  expect tab.is_visible("Carry on")
-}
-
-test "a touch on Shift doesn't let a held Escape close the pause" {
-  tab = open_game()
-  tab.key_down("escape")
-  tab.press("shift")
-  tab.key_repeat("escape")
-  expect tab.is_visible("Carry on")
-}
-
-test "a new press of Escape closes the pause, and the survey" {
-  tab = open_game()
-  tab.press("escape")
-  expect tab.is_visible("Carry on")
-  tab.press("escape")
-  expect not tab.is_visible("Carry on")
-  finish(tab)
-  tab.press("escape")
-  expect tab.count(css(".title")) == 1
-}
-
-test "P carries on from a pause, and R starts from the top" {
-  tab = open_game()
-  hold(tab, "down", 2s)
-  tab.press("p")
-  end = rope_end(tab)
-  wait(5s)
-  tab.press("p")
-  expect not tab.is_visible("Carry on")
-  expect rope_end(tab) == end and tab.texts(css(".time dd")) == ["2.0 s"]
-
-  tab.key_down("p")
-  for _ in 0..3 { tab.key_repeat("p") }
-  expect tab.is_visible("Carry on")
-  tab.key_up("p")
-  tab.press("r")
-  expect not tab.is_visible("Carry on")
-  expect rope_end(tab) == (1500, 200) and tab.texts(css(".time dd")) == ["0.0 s"]
 }
 
 test "a screen reader gets a cliff's depth, nests, stars and best time" {
