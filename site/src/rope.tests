@@ -3,17 +3,17 @@ import ./geometry { Cm, side }
 import ./helpers { at, block, is_taut }
 
 // The corners of these are in line with one another and with the stake, so ties are common.
-const spurs: List<Spur> = [
+pub const spurs: List<Spur> = [
   block("first", 100, 500),
   block("second", -300, 900),
   block("third", 300, 900),
 ]
 
-fn fresh() -> Rope {
+pub fn fresh() -> Rope {
   Rope.hung(spurs, at(0, 0), at(0, 100)) else panic("the way is clear")
 }
 
-fn walk(edit rope: Rope, points: [Point]) {
+pub fn walk(edit rope: Rope, points: [Point]) {
   for point in points { expect rope.move_to(point) }
 }
 
@@ -100,7 +100,7 @@ test "an anchor can't be reached through a spur" {
 type Column = Int where -5 <= it <= 5
 type Row = Int where 1 <= it <= 12
 
-fn grazes(spur: Spur, from: Point, to: Point) -> Bool {
+pub fn grazes(spur: Spur, from: Point, to: Point) -> Bool {
   spur.corners.any(corner => {
     side(from, to, corner) == 0
       and min(from.x, to.x) <= corner.x <= max(from.x, to.x)
@@ -181,41 +181,4 @@ fn undo_clip(edit rope: Rope, edit trail: List<Point>, edit clipped: List<(Point
   walk(edit rope, trail[steps - 1..].reversed())
   trail.truncate(steps)
   expect rope.unclip(clipped.size, anchor)
-}
-
-test "a flick works when the rope lies exactly against a corner, or along an edge" {
-  (anchor, end) = each((at(-100, 400), at(100, 800)), (at(-100, 600), at(300, 600)))
-  var rope = fresh()
-  walk(edit rope, [at(-200, 500)])
-  expect rope.clip(0, anchor)
-  walk(edit rope, [at(-200, 750), end])
-  expect rope.pivot().hold == :anchor(0) and grazes(spurs[0], anchor, end)
-  expect rope.flick() and is_taut(rope) and rope.path().has(at(0, 600)) and rope.end == end
-}
-
-// The rope's path, without any corner that it only touches in passing.
-fn turns_of(rope: Rope) -> List<Point> {
-  var turns = List<Point>()
-  path = rope.path()
-  for i in 1..path.size - 1 {
-    if side(path[i - 1], path[i], path[i + 1]) != 0 { turns.push(path[i]) }
-  }
-
-  turns
-}
-
-test "after any walk, a flick leaves the rope just as if it had never been clipped" {
-  var rope = fresh(), never_clipped = fresh(), rng = random.new(each(0..200))
-  for _ in 0..100 {
-    to = at(rng.between(-10, 10) * 50, rng.between(2, 24) * 50)
-    if not rope.move_to(to) { continue }
-    expect never_clipped.move_to(to)
-    if not rope.is_clipped_to(0) {
-      expect not rope.flick() and rope.clip(0, to)
-    } else if rope.pivot().hold is :spur(..) {
-      expect not rope.flick()
-    } else if rng.chance(0.3) {
-      expect rope.flick() and is_taut(rope) and turns_of(rope) == turns_of(never_clipped)
-    }
-  }
 }
