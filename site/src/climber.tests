@@ -1,4 +1,7 @@
+import test_tabs { wait }
 import ./helpers { at, block }
+import ./playing { hold, open_game, rope_end }
+import ./wrapping { Hold }
 
 const pivot = Bend { at: at(1500, 0), hold: :stake }
 
@@ -45,4 +48,27 @@ test "a kick lets go of the face, so the climber swings back, and lands within t
 test "the climber comes to rest on top of a spur" {
   climber = after(hanging(0.0), Controls { feed: 1 }, 5, spurs: [block("", 1500, 1500)])
   expect climber.at.rounded() == at(1500, 1345)
+}
+
+test "rope runs out by itself within 80 cm of the stake or a clip, but not of a spur's corner" {
+  (held_by, is_fixed) = each((Hold.stake, true), (Hold.anchor(0), true), (Hold.spur(0, 1), false))
+  length = each(79.9, 80.0)
+  var climber = hanging(0.0, length: length)
+  climber.step(Controls {}, Bend { ..pivot, hold: held_by }, [])
+  expect (climber.at.y > length) == (is_fixed and length < 80.0)
+}
+
+test "a climber who clips from 40 cm away comes to rest 80 to 90 cm below the anchor"
+    with test_tabs {
+  tab = open_game("Iron Wall")
+  hold(tab, "down", 5500ms)
+  wait(1s)
+  (x, y) = rope_end(tab)
+  expect F64(x - 1480).hypot(F64(y - 1650)).is_near(40.0, 5.0)
+  tab.press("c")
+  wait(2s)
+  rest = rope_end(tab)
+  expect (rest.0 - 1480).abs() <= 5 and 80 <= rest.1 - 1650 <= 90
+  wait(1s)
+  expect rope_end(tab).1 == rest.1
 }

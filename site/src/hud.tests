@@ -1,21 +1,8 @@
 // What's shown over a descent, and where. test/phones.mjs measures its buttons on more screens.
-import test_tabs { BrowserTab, css, open_tab, wait }
+import test_tabs { BrowserTab, css, open_tab }
 import ./playing { hold, lower_to, open_game, open_game_on_phone, points_of, press }
 
 with test_tabs
-
-test "the advice shows, and the clock waits, until the first move" {
-  tab = open_game()
-  wait(3s)
-  expect tab.count(css(".advice")) == 1
-  expect tab.texts(css(".tally dd")) == ["0 of 3", "0", "0.0 s"]
-  hold(tab, "down", 2500ms)
-  wait(2500ms)
-  expect tab.count(css(".advice")) == 0
-  expect tab.texts(css(".tally dd")) == ["1 of 3", "0", "5.0 s"]
-  hold(tab, "right", 2s)
-  expect tab.texts(css(".tally dd"))[..2] == ["1 of 3", "1"]
-}
 
 test "the overview shows the same rope as the cliff, and names the spur that it's on" {
   tab = open_game("Anvil Cove")

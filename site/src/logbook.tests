@@ -1,8 +1,8 @@
 import test_tabs { BrowserTab, becomes_true, css, wait }
 import ./naming
 import ./playing {
-  call_warden, count_nests, finish, hold, lower_to, number_shown, open_game, open_title, reach_boat,
-  type_number,
+  call_warden, count_nests, count_thrift_head, finish, hold, lower_to, number_shown, open_game,
+  open_title, reach_boat, type_number,
 }
 
 test "stars come first, and then time" {
@@ -19,18 +19,6 @@ fn first_cliffs_stars(tab: BrowserTab) -> Text? {
   tab.attribute(css("li:first-child .stars"), "aria-label")
 }
 
-fn count_thrift_head(tab: BrowserTab) {
-  lower_to(tab, 800)
-  wait(1s)
-  lower_to(tab, 1650)
-  hold(tab, "left", 1100ms)
-  wait(2s)
-  hold(tab, "right", 1100ms)
-  lower_to(tab, 2600)
-  hold(tab, "right", 900ms)
-  wait(3s)
-}
-
 test "a clean survey by the keyboard is kept, and a worse one doesn't replace it" with test_tabs {
   set_time_limit(120s)
   tab = open_game()
@@ -44,6 +32,24 @@ test "a clean survey by the keyboard is kept, and a worse one doesn't replace it
   expect not tab.is_visible("Your best yet")
   tab.reload()
   expect first_cliffs_stars(tab) == "3 of 3 stars" and tab.texts(css(".best")) == [time]
+}
+
+test "with the same stars, a faster survey replaces the best, and a slower one doesn't"
+    with test_tabs {
+  set_time_limit(120s)
+  (saved_ticks, is_faster) = each((3000, true), (2400, false))
+  tab = open_game()
+  tab.store(
+    :local,
+    "logbook",
+    `{"bests":{"Thrift Head":{"stars":3,"ticks":` + "{saved_ticks}" + `}}}`,
+  )
+  count_thrift_head(tab)
+  reach_boat(tab)
+  expect tab.name_of(css(".report .stars")) == "3 of 3 stars"
+  expect tab.texts(css(".amount"))[2] == "23.4 s" and tab.is_visible("Your best yet") == is_faster
+  tab.reload()
+  expect tab.texts(css(".best")) == [if is_faster { "23.4 s" } else { "20.0 s" }]
 }
 
 test "a new best is saved as soon as its survey shows" with test_tabs {

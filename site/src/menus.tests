@@ -7,6 +7,7 @@ import ./playing {
   call_warden, cliff_button, hold, number_shown, open_game, open_phone, open_title, points_of,
   rope_end,
 }
+import ./survey { Stars }
 
 with test_tabs
 
@@ -85,6 +86,21 @@ test "with any logbook, a screen reader gets all that each cliff's button shows"
     for time in tab.texts(css("{button} .best")) { shown.push("best time {time}") }
     expect tab.name_of(css(button)) == shown.join(", ")
   }
+}
+
+test "Enter on the title starts the first of the five with under two stars, or else Thrift Head" {
+  cases: List<(List<Stars>, Text)> = [([2, 1, 3], "Anvil Cove"), ([2, 3, 2, 3, 2], "Thrift Head")]
+  (earned, name) = each(cases)
+  var book = Logbook {}
+  for index, stars in earned {
+    _ = book.enter_on(:charted(index), Best { stars, ticks: 3000 })
+  }
+
+  tab = open_title()
+  tab.store(:local, "logbook", json.encode(book))
+  tab.reload()
+  tab.press("enter")
+  expect tab.texts(css(".tally h1")) == [name]
 }
 
 fn clock_at(moment: Str) -> FakeClock {

@@ -105,6 +105,19 @@ pub fn lower_to(tab: BrowserTab, y: Int) {
   wait(500ms)
 }
 
+// With a walk down to the boat after it, this earns three stars.
+pub fn count_thrift_head(tab: BrowserTab) {
+  lower_to(tab, 800)
+  wait(1s)
+  lower_to(tab, 1650)
+  hold(tab, "left", 1100ms)
+  wait(2s)
+  hold(tab, "right", 1100ms)
+  lower_to(tab, 2600)
+  hold(tab, "right", 900ms)
+  wait(3s)
+}
+
 // Follows the warden's route by the arrow keys, until this many nests are counted.
 pub fn count_nests(tab: BrowserTab, cliff: Cliff, nests: Int) {
   var climber = Climber { at: Vector { x: F64(cliff.stake.x), y: 200.0 } }, target = Vector {}

@@ -1,7 +1,7 @@
 import test_tabs { BoundingBox, BrowserTab, becomes_true, css, wait }
 import ./playing {
-  await_survey, call_warden, finish, hold, lower_to, open_game, open_game_on_phone, points_of,
-  reach_boat, rope_end, swept_strips,
+  await_survey, call_warden, caption, count_thrift_head, finish, hold, lower_to, open_game,
+  open_game_on_phone, points_of, reach_boat, rope_end, swept_strips, watch_to_the_boat,
 }
 
 with test_tabs
@@ -63,6 +63,35 @@ test "one swing is drawn and measured as a sector of a circle" {
 
   trail = points_of(tab, ".trail")
   expect trail.first() == (1500, 200) and trail.has((x, y)) and trail.last() == rope_end(tab)
+}
+
+test "a survey gives its verdict, and highlights the one button that goes with it" {
+  set_time_limit(120s)
+  clean = "Every nest, every bird calm, and within par."
+  (way, verdict, button) = each(
+    ("counting", clean, "Next cliff"),
+    ("straight down", "There are gaps in the count.", "Go again"),
+    ("watching", clean, "My turn"),
+  )
+
+  tab = open_game()
+  if way == "counting" { count_thrift_head(tab) }
+  if way == "watching" { watch_to_the_boat(tab) } else { finish(tab) }
+  expect tab.texts(css(".verdict")) == [verdict] and tab.texts(css(".report .primary")) == [button]
+}
+
+test "an anchor that's unclipped and clipped straight back is told as one clip" {
+  tab = open_game("Iron Wall")
+  hold(tab, "down", 5500ms)
+  wait(1s)
+  tab.press("c")
+  wait(2s)
+  tab.press("c")
+  wait(1s)
+  expect caption(tab) == "Swinging from the stake"
+  tab.press("c")
+  reach_boat(tab)
+  expect tab.texts(css(".story")) == ["The rope clipped to anchor A."]
 }
 
 test "the next descent starts afresh, with no key still held" {
@@ -264,4 +293,16 @@ test "R goes again from a survey, but not in its first second" {
   expect shows_survey(tab)
   tab.press("r")
   expect tab.texts(css(".tally h1")) == ["Thrift Head"] and tab.texts(css(".time dd")) == ["0.0 s"]
+}
+
+// Android's Back button asks that, with no key or pointer.
+test "the browser can't close a survey in its first second, but can afterward" {
+  set_time_limit(120s)
+  tab = open_game()
+  reach_boat(tab)
+  tab.fire_event(css(".report"), "cancel")
+  expect shows_survey(tab)
+  wait(1s)
+  tab.fire_event(css(".report"), "cancel")
+  expect tab.count(css(".title")) == 1
 }
