@@ -187,7 +187,7 @@ The stars and your bests:
 - **A survey of one cliff never changes another's best,** or gives it one. (`logbook.stet`,
   `place.stet`)
 - A cliff keeps the most stars that you've earned on it. With the same stars, the faster time is kept.
-  That comparison is proved, but that the game goes by it is not. (`logbook.stet`)
+  (`logbook.stet`)
 - The starred list has just the uncharted cliffs that have a star, in order. A grade offers its lowest
   number that has none, or else its first. (`logbook.stet`)
 - Each date's cliff, the next cliff and par are worked out as "The uncharted coast" says. Timing the

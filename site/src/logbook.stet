@@ -1,6 +1,7 @@
 // The player's best survey of each cliff.
 import json { Json }
-import ./place { Place }
+import ./coast { cliffs }
+import ./place { Index, Place }
 import ./survey { Stars }
 import ./uncharted { Grade, Number, cliffs_per_grade }
 
@@ -10,24 +11,56 @@ pub Best is Json
 pub data Logbook { bests: Map<Text, Best> = Map() }
 pub Logbook is Json
 
-pub fn Logbook.stars(self, cliff: Str) -> Stars { @bests.get(cliff)?.stars else 0 }
-
 pub fn Logbook.best_on(self, place: Place) -> Best? { @bests.get(place.key()) }
 
+fn Logbook.stars_on(self, place: Place) -> Stars { @best_on(place)?.stars else 0 }
+
+// More stars beat fewer, and time settles a tie. A survey without a star isn't worth keeping. This
+// returns whether it's a new best.
 pub fn Logbook.enter_on(edit self, place: Place, attempt: Best) -> Bool {
+  spec is_better = match old @best_on(place) {
+    some(best) => (attempt.stars, best.ticks) > (best.stars, attempt.ticks)
+    none => true
+  }
+
+  claim result == (attempt.stars > 0 and is_better)
   claim if result { @best_on(place) == attempt } else { identical(self, old self) }
-  claim @stars(place.key()) == max(old @stars(place.key()), attempt.stars)
 
-  // A survey of one cliff never changes another's best, or gives it one.
+  // No star is ever lost.
+  claim @stars_on(place) == max(old @stars_on(place), attempt.stars)
+
+  // A survey of one cliff never changes another's best, or gives it one. Nor does it touch a saved
+  // entry that's of no cliff at all.
   claim every other: Place { other == place or @best_on(other) == old @best_on(other) }
+  claim every key, best in old @bests { key == place.key() or @bests.get(key) == best }
 
-  @enter(place.key(), attempt)
+  if attempt.stars == 0 or attempt.stars < @stars_on(place) { return false }
+  if @best_on(place) is some(best) and attempt.stars == best.stars and attempt.ticks >= best.ticks {
+    return false
+  }
+
+  @bests[place.key()] = attempt
+  true
+}
+
+// The first of the five that has under two stars, or the very first if none has.
+pub fn Logbook.suggested(self) -> Index {
+  claim every earlier in 0..result { @stars_on(:charted(earlier)) >= 2 }
+  claim if @stars_on(:charted(result)) >= 2 {
+    result == 0 and every index: Index { @stars_on(:charted(index)) >= 2 }
+  }
+
+  for index in 0..cliffs.size {
+    if @stars_on(:charted(index)) < 2 { return index }
+  }
+
+  0
 }
 
 fn Logbook.is_starred(self, number: Number) -> Bool {
   claim result == (@best_on(:uncharted(number)) is some(best) and best.stars >= 1)
 
-  @stars(Place.uncharted(number).key()) > 0
+  @stars_on(:uncharted(number)) > 0
 }
 
 pub fn Logbook.starred(self) -> List<Number> {
@@ -55,28 +88,4 @@ pub fn Logbook.next_to_try(self, grade: Grade) -> Number {
   }
 
   grade.first
-}
-
-// More stars beat fewer, and time settles a tie. A survey without a star isn't worth keeping. This
-// returns whether it's a new best.
-pub fn Logbook.enter(edit self, cliff: Str, attempt: Best) -> Bool {
-  claim @stars(cliff) == max(old @stars(cliff), attempt.stars)
-  spec is_better = match (old @bests).get(cliff) {
-    some(best) => (attempt.stars, best.ticks) > (best.stars, attempt.ticks)
-    none => true
-  }
-
-  claim result == (attempt.stars > 0 and is_better)
-  claim if result { @bests.get(cliff) == attempt } else { identical(self, old self) }
-  claim every name, best in old @bests { name == cliff or @bests.get(name) == best }
-
-  if attempt.stars == 0 or attempt.stars < @stars(cliff) { return false }
-  if @bests.get(cliff) is some(best)
-      and attempt.stars == best.stars
-      and attempt.ticks >= best.ticks {
-    return false
-  }
-
-  @bests[cliff] = attempt
-  true
 }

@@ -6,13 +6,14 @@ import ./playing {
 }
 
 test "stars come first, and then time" {
+  place = each(Place.charted(0), Place.uncharted(2417))
   var book = Logbook {}
-  expect not book.enter("A", Best { stars: 0, ticks: 10 })
-  expect book.enter("A", Best { stars: 1, ticks: 500 })
-  expect book.enter("A", Best { stars: 2, ticks: 900 })
-  expect not book.enter("A", Best { stars: 1, ticks: 100 })
-  expect not book.enter("A", Best { stars: 2, ticks: 900 })
-  expect book.enter("A", Best { stars: 2, ticks: 899 })
+  expect not book.enter_on(place, Best { stars: 0, ticks: 10 })
+  expect book.enter_on(place, Best { stars: 1, ticks: 500 })
+  expect book.enter_on(place, Best { stars: 2, ticks: 900 })
+  expect not book.enter_on(place, Best { stars: 1, ticks: 100 })
+  expect not book.enter_on(place, Best { stars: 2, ticks: 900 })
+  expect book.enter_on(place, Best { stars: 2, ticks: 899 })
 }
 
 fn first_cliffs_stars(tab: BrowserTab) -> Text? {

@@ -22,7 +22,7 @@ fn label_of(name: Str, detail: Str, best: Best?) -> Text {
 }
 
 pub view Title() {
-  live suggested = cliffs.find_where(cliff => game.logbook.stars(cliff.name) < 2) else 0
+  live suggested = game.logbook.suggested()
 
   <section class="title" aria-label="Choose a cliff">
     <header>

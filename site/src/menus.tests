@@ -71,8 +71,8 @@ test "with any logbook, a screen reader gets all that each cliff's button shows"
   bests: List<Best?>,
 ) {
   var book = Logbook {}
-  for i, cliff in cliffs {
-    if i < bests.size and bests[i] is some(best) { _ = book.enter(cliff.name, best) }
+  for i in 0..cliffs.size {
+    if i < bests.size and bests[i] is some(best) { _ = book.enter_on(:charted(i), best) }
   }
 
   tab = open_tab("/")
