@@ -19,8 +19,6 @@ const tick_ms = 1000.0 / F64(ticks_per_second)
 // A slow or hidden tab gets few frames, so a longer gap than this slows the game down.
 const longest_frame_ms = 100.0
 
-const survey_guard_time = 1s
-
 pub type Screen = title | climbing | paused | survey
 
 pub var screen = Screen.title
@@ -41,15 +39,6 @@ pub var is_best = false
 // How many bad numbers have been asked for since a cliff was last started.
 pub var refusals = 0
 
-// A survey comes while the player is still working the controls, so at first it can't be left.
-pub live is_survey_guarded = guard_survey.running
-
-action guard_survey() {
-  restart if running
-
-  await sleep(survey_guard_time)
-}
-
 live is_moving = match @screen {
   :title => not @prefers_stillness
   :climbing => true
@@ -58,10 +47,7 @@ live is_moving = match @screen {
 
 var prefers_stillness = Window.matches_media("(prefers-reduced-motion: reduce)")
 
-// This is the only way out of a survey.
 fn begin(place: Place, screen: Screen, warden: Warden?) {
-  if @is_survey_guarded { return }
-
   // An uncharted cliff takes a moment to make, and a retry shouldn't wait for that.
   @descent = Descent(if place == @place { @descent.cliff } else { place.cliff() })
   @place = place
@@ -152,7 +138,6 @@ fn reach_the_boat() {
   }
 
   @screen = :survey
-  guard_survey()
   surveyed = @place
   attempt = Best { stars: survey.stars(@descent), ticks: u32(@descent.ticks) }
   @is_best = not @is_watching and @saved.change(book => book.enter_on(surveyed, attempt))

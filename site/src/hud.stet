@@ -59,11 +59,11 @@ view Control(move: Move, label: Str, key_name: Str, children: view(), is_ready: 
     class.ready={is_ready}
     tabindex="-1"
     aria-label={label}
-    on.pointerdown={if event.button == 0 { input.press("pointer {event.id}", move) }}
+    on.pointerdown={if event.button == 0 { input.press(:pointer(event.id), move) }}
     // With this, the button keeps hold of a pointer that slides off it.
     on.pointermove={}
-    on.pointerup={input.release("pointer {event.id}")}
-    on.pointercancel={input.release("pointer {event.id}")}
+    on.pointerup={input.release(:pointer(event.id))}
+    on.pointercancel={input.release(:pointer(event.id))}
     on.contextmenu={event.prevent_default()}
   >
     <span class="cap">{key_name}</span>

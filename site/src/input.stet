@@ -3,8 +3,11 @@ import ./climber { Controls }
 
 pub type Move = left | right | haul | pay_out | kick | clip | flick
 
+// A key goes by its place, and a finger or a mouse by the browser's number for it.
+pub type Source = key(code: Text) | pointer(id: Int)
+
 // What each key or finger is holding down, so that two of them can hold the same move.
-var held = Map<Text, Move>()
+var held = Map<Source, Move>()
 
 // A tap can be over before the next tick, so it's kept until a tick has used it.
 var tapped = Set<Move>()
@@ -33,12 +36,12 @@ table move_at(code: Str) -> Move? {
   else                   => none
 }
 
-pub fn press(source: Str, move: Move) {
+pub fn press(source: Source, move: Move) {
   @held[source] = move
   @tapped.add(move)
 }
 
-pub fn release(source: Str) { _ = @held.swap_remove(source) }
+pub fn release(source: Source) { _ = @held.swap_remove(source) }
 
 pub fn release_all() {
   @held = Map()
@@ -47,7 +50,7 @@ pub fn release_all() {
 
 pub fn is_held(move: Move) -> Bool { @held.any((_, other) => other == move) }
 
-pub fn is_pointer_down() -> Bool { @held.any((source, _) => source.starts_with("pointer")) }
+pub fn is_pointer_down() -> Bool { @held.any((source, _) => source is :pointer(_)) }
 
 fn is_on(move: Move) -> Bool { is_held(move) or @tapped.has(move) }
 

@@ -3,6 +3,7 @@ import widgets/shortcuts { Command }
 import ./announcer
 import ./game { Screen }
 import ./input
+import ./presses
 
 type Shortcut = restart | pause | resume | mute
 
@@ -24,30 +25,18 @@ fn commands_on(screen: Screen) -> List<Command<Shortcut>> {
 
 var listener = shortcuts.Listener()
 
-// The screen that was showing when a key last went down, and the keys that have gone down on it.
-var keyed_screen = Screen.title
-var keys_of_screen = Set<Text>()
-
-// A held key repeats, and would go on to press, close or scroll whatever screen came next.
-fn keep_to_its_screen(event: KeyEvent) {
-  if @keyed_screen != game.screen { @keys_of_screen = Set() }
-  @keyed_screen = game.screen
-  if not event.repeat { @keys_of_screen.add(event.code) }
-  if not @keys_of_screen.has(event.code) { event.prevent_default() }
-}
-
 // A keydown never leaves a dialog, so each dialog has to call this too.
 pub fn key_down(event: KeyEvent) {
-  keep_to_its_screen(event)
+  presses.key_down(event)
   if event.ctrl or event.meta or event.alt { return }
   if game.screen == :climbing and not game.is_watching and input.move_for(event) is some(move) {
     event.prevent_default()
-    if not event.repeat { input.press(event.code, move) }
+    if not event.repeat { input.press(:key(event.code), move) }
     announcer.warm_up()
     return
   }
 
-  if event.repeat { return }
+  if event.repeat or presses.is_survey_guarded { return }
   match @listener.press(event, commands_on(game.screen)) {
     some(:restart) => game.restart()
     some(:pause) => game.pause()
@@ -60,5 +49,5 @@ pub fn key_down(event: KeyEvent) {
 // Some browsers press the focused button when Space comes up, even though it was used for a kick.
 pub fn key_up(event: KeyEvent) {
   if event.code == "Space" and input.is_held(:kick) { event.prevent_default() }
-  input.release(event.code)
+  input.release(:key(event.code))
 }

@@ -42,30 +42,14 @@ test "a new press of Escape closes the pause, and the survey" {
   expect tab.count(css(".title")) == 1
 }
 
-test "holding Escape a little too long leaves the game paused" {
-  tab = open_game()
-  tab.key_down("escape")
-  tab.key_repeat("escape")
-  tab.key_up("escape")
-  expect tab.is_visible("Carry on")
-}
-
-test "a touch on Shift doesn't let a held Escape close the pause" {
-  tab = open_game()
-  tab.key_down("escape")
-  tab.press("shift")
-  tab.key_repeat("escape")
-  expect tab.is_visible("Carry on")
-}
-
 // Which screen is showing, and whether the sound is off.
-fn situation(tab: BrowserTab) -> (List<Int>, Text?) {
+pub fn situation(tab: BrowserTab) -> (List<Int>, Text?) {
   screens = [".title", ".tally", ".paused", ".report"].map(screen => tab.count(css(screen)))
   (screens, tab.stored(:local, "muted"))
 }
 
 // Each of these starts on one of the four screens, at a button that leads to another.
-fn open_at(screen: Screen) -> BrowserTab {
+pub fn open_at(screen: Screen) -> BrowserTab {
   tab = open_game()
   tab.set_frame_rate(10)
   match screen {
@@ -86,29 +70,6 @@ fn open_at(screen: Screen) -> BrowserTab {
   }
 
   tab
-}
-
-test "on every screen, holding a key down leads no further than pressing it" {
-  set_time_limit(120s)
-  tab = open_at(each(Screen.all))
-  key = each("escape", "enter", "p", "r", "m")
-  tab.key_down(key)
-  after_one_press = situation(tab)
-  for repeats in 0..6 {
-    if repeats >= 3 { tab.press("shift") }
-    tab.key_repeat(key)
-    expect situation(tab) == after_one_press
-  }
-}
-
-test "a key that's held from the climb does nothing to a pause that comes meanwhile" {
-  tab = open_game()
-  key = each("space", "enter", "down", "c")
-  tab.key_down(key)
-  tab.click("Pause")
-  tab.key_repeat(key)
-  tab.key_up(key)
-  expect tab.is_visible("Carry on")
 }
 
 // What the page shows after a key or a button is pressed partway down a cliff, or at its boat.

@@ -39,15 +39,12 @@ footer { display: flex; flex-wrap: wrap; justify-content: end; gap: .5rem; margi
 .sharing { flex: 100%; display: flex; align-items: center; gap: .5rem }
 .sharing p { flex: 1; margin: 0; font-size: .875rem; line-height: 1.2; text-align: right }
 
-/* Some browsers report no press on a disabled button, and the survey has to hear an early one. */
-button:disabled { pointer-events: none }
-
 @media (width < 40rem), (height < 30rem) {
   .pages { display: flex; flex-direction: column; height: auto }
   .notes { padding: 1rem 1rem 0; overflow: visible }
   .amount { font-size: 1.25rem }
   figure { order: 1; border: 0; padding: .75rem 1rem }
   .drawing { height: 24rem }
-  footer > button { flex: 1 1 9rem }
+  footer > :global(button) { flex: 1 1 9rem }
   footer { order: 2; position: sticky; bottom: 0; padding: .75rem 1rem; border-top: 1px solid #d9cfb6 }
 }

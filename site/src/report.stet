@@ -1,43 +1,23 @@
 // The finished survey.
 import icons { Icon }
-import widgets/dialog
 import ./address
 import ./chart { Chart, Traces }
 import ./descent { Descent }
 import ./game
-import ./input
 import ./keys
 import ./nest { Watch }
+import ./presses { SurveyButton, SurveyDialog }
 import ./survey { Stars }
 
 pub view Report(descent: Descent) {
   live stars = survey.stars(descent)
   live story = survey.rope_story(descent.rope)
 
-  // A press that begins while the survey is guarded does nothing, however late it ends. So these
-  // are the keys that last went down too early, and whether the latest finger or mouse press did.
-  var early_keys = Set<Text>()
-  var is_pointer_early = input.is_pointer_down()
-
-  fn key_down(event: KeyEvent) {
-    if not event.repeat { _ = @early_keys.swap_remove(event.code) }
-    if game.is_survey_guarded { @early_keys.add(event.code) }
-    if event.key == "Escape" { drop_if_early(event) }
-    keys.key_down(event)
-  }
-
-  // This is just for Escape and for keys on a button, so that an early key can still scroll.
-  fn drop_if_early(event: KeyEvent) {
-    is_early = if event.repeat { @early_keys.has(event.code) } else { game.is_survey_guarded }
-    if is_early { event.prevent_default() }
-  }
-
-  <dialog.AlertDialog
+  <SurveyDialog
     class="report"
     aria-label="Survey"
     on.close={game.show_title()}
-    on.keydown={key_down(event)}
-    on.pointerdown={@is_pointer_early = game.is_survey_guarded}
+    on.keydown={keys.key_down(event)}
   >
     <div class="pages">
       <figure>
@@ -86,22 +66,15 @@ pub view Report(descent: Descent) {
           }
         </p>
       </div>
-      <Choices
-        is_good={@stars >= 2 and not game.is_watching}
-        is_pointer_early={@is_pointer_early}
-        on.keydown={drop_if_early(event)}
-      />
+      <Choices is_good={@stars >= 2 and not game.is_watching}/>
     </div>
-  </dialog.AlertDialog>
+  </SurveyDialog>
 }
 
-view Choices(is_good: Bool, is_pointer_early: Bool, ...footer) {
+view Choices(is_good: Bool) {
   live next = game.place.next()
 
   var copy_notice = ""
-
-  // A key or a screen reader makes a click that has no count.
-  fn is_meant(click: PointerEvent) -> Bool { click.click_count == 0 or not is_pointer_early }
 
   action copy_link() {
     skip if running
@@ -115,50 +88,24 @@ view Choices(is_good: Bool, is_pointer_early: Bool, ...footer) {
     }
   }
 
-  <footer ...>
+  <footer>
     if game.place is :uncharted(_) {
       <div class="sharing">
         <p role="status">{@copy_notice}</p>
-        <button
-          class="ghost"
-          disabled={game.is_survey_guarded}
-          on.click={if is_meant(event) { copy_link() }}
-        >
+        <SurveyButton class="ghost" on.press={copy_link()}>
           <Icon name={icons.link}/>"Copy link"
-        </button>
+        </SurveyButton>
       </div>
     }
-    <button
-      class="ghost"
-      disabled={game.is_survey_guarded}
-      on.click={if is_meant(event) { game.show_title() }}
-    >
-      "All cliffs"
-    </button>
+    <SurveyButton class="ghost" on.press={game.show_title()}>"All cliffs"</SurveyButton>
     if not game.is_watching {
-      <button
-        class="ghost"
-        disabled={game.is_survey_guarded}
-        on.click={if is_meant(event) { game.watch_warden() }}
-      >
-        "Watch the warden"
-      </button>
+      <SurveyButton class="ghost" on.press={game.watch_warden()}>"Watch the warden"</SurveyButton>
     }
-    <button
-      class.primary={not (is_good and @next is not none)}
-      disabled={game.is_survey_guarded}
-      on.click={if is_meant(event) { game.restart() }}
-    >
+    <SurveyButton class.primary={not (is_good and @next is not none)} on.press={game.restart()}>
       if game.is_watching { "My turn" } else { "Go again" }
-    </button>
+    </SurveyButton>
     if @next is some(next) {
-      <button
-        class.primary={is_good}
-        disabled={game.is_survey_guarded}
-        on.click={if is_meant(event) { game.start(next) }}
-      >
-        "Next cliff"
-      </button>
+      <SurveyButton class.primary={is_good} on.press={game.start(next)}>"Next cliff"</SurveyButton>
     }
   </footer>
 }
