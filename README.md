@@ -29,16 +29,24 @@ There are five cliffs. A full count earns one star, a full count with no bird fl
 doing that within par earns three. Your best surveys are kept in the browser. If you're stuck, pause
 and watch the warden.
 
+## What must always hold
+
+1. The rope never passes through a spur.
+2. The rope comes off spurs and clips in exactly the reverse order that it went on.
+3. A clip holds everything above it. Clips change only when you ask, one at a time, and only the latest
+   is ever undone, whether by C or by a flick.
+4. A nest counts once, after a steady look from outside its alarm distance.
+5. A bird flushes when, and only when, you or the rope comes within its alarm distance, and it never
+   comes back. That includes the rope's way across in a flick.
+6. The swept area is all that the rope has passed over, and nothing else.
+7. A survey of one cliff never changes another's best.
+8. Every cliff can be done for three stars, and the warden shows how.
+9. A number always means the same cliff, however and whenever you reach it.
+
 ## Flicking
 
 A flick is an unclip that needn't be within reach. It doesn't move you, it costs nothing, and the
-survey tells it like any unclip. These must always hold:
-
-- A flick undoes your latest clip and no other, and only when you ask.
-- A descent with no flick goes exactly as it did before there were flicks, unless hauling in stalls
-  against a spur.
-
-And these are its other rules:
+survey tells it like any unclip.
 
 - **A flick does nothing while the rope is on a spur that it caught on since the clip.** The rope comes
   off things in exactly the reverse order that it went on, so swing it off the spur first. A flick is
@@ -67,14 +75,6 @@ Beyond the five there are three thousand more, each made from its number when yo
 On the title you can take today's cliff, a grade's lowest number that you haven't starred, a number
 that you type, or one that you've starred. To share one, send its address, which ends like
 `?cliff=2417`, or press "Copy link" on its survey.
-
-These must always hold:
-
-- Every uncharted cliff can be done for three stars, and the warden shows how.
-- A number always means the same cliff, however and whenever you reach it.
-- A survey of one cliff never changes another's best.
-
-And these are its other rules:
 
 - No two cliffs share a layout. Red rings, spurs and anchors lie wholly on the face and apart, and no
   two anchors are within reach at once. At least one nest can't be seen from straight below the stake.

@@ -1,4 +1,5 @@
-// One descent of one cliff, which ties the climber, the rope and the nests together.
+// One descent of one cliff, which ties the climber, the rope and the nests together. The rules
+// that its claims give by number are those under "What must always hold" in README.md.
 import ./cliff { Cliff }
 import ./climber { Climber, Controls, is_on_a_kick }
 import ./flick { Flick }
@@ -25,7 +26,7 @@ pub type Descent {
   pub readonly sweep: Sweep,
   pub readonly trail: List<Point>,
   pub readonly ticks: Int = 0,
-  // The flick that the latest tick began with, if it had one.
+  // The flick that the latest tick began with, if it had one, which `pose` shows to the birds.
   flicked: Flick? = none,
 }
   // The rope minds every one of the cliff's spurs, and each of its nests has just one watch.
@@ -36,25 +37,30 @@ pub type Descent {
   claim @rope.end == @climber.at.rounded()
   claim is_on_a_kick(@climber.out, @climber.out_speed)
   claim @rope.bends[0].at == @cliff.stake
-  // Whatever happens, it's the same rope on the same cliff, and it has jumped no spur.
+  // Rules 1 and 2. Whatever happens, it's the same rope on the same cliff, and it has jumped no
+  // spur.
   claim every method { @cliff == old @cliff and @rope.is_led_from(old @rope) }
-  // The swept area reaches the sea. It gains all that the rope passes over, and nothing else.
-  claim @sweep.strips.size == @cliff.depth / strip_height
-  claim every pub method {
-    @sweep.is_extended_from(old @sweep, (old @rope).points(), @rope.points())
-  }
-  // A nest is only ever judged by where the climber and the rope really are.
+  // Rules 4 and 5. Each tick judges every nest once, by where the climber and the rope really are.
   claim every pub method {
     every i, before in old @watches {
-      identical(@watches[i], before) or nest.follows(before, @watches[i], @pose(), @ticks)
+      if @ticks == old @ticks {
+        identical(@watches[i], before)
+      } else {
+        nest.follows(before, @watches[i], @pose(), @ticks)
+      }
     }
   }
-  // No count is ever lost or made again, and no bird comes back.
+  // Rules 4 and 5. No count is ever lost or made again, and no bird comes back.
   claim every method {
     every i, before in old @watches {
       (before.counted_at is none or @watches[i].counted_at == before.counted_at)
         and (before.flush is none or @watches[i].flush == before.flush)
     }
+  }
+  // Rule 6. The swept area reaches the sea. It gains all that the rope passes over, and no more.
+  claim @sweep.strips.size == @cliff.depth / strip_height
+  claim every pub method {
+    @sweep.is_extended_from(old @sweep, (old @rope).points(), @rope.points())
   }
 
 pub fn Descent.new(cliff: Cliff) -> Descent {
@@ -128,44 +134,9 @@ pub fn Descent.can_flick(self) -> Bool {
 // Plays one tick. Nothing else changes a descent.
 pub fn Descent.advance(edit self, controls: Controls) {
   claim if old @is_over() { identical(self, old self) } else { @ticks == old @ticks + 1 }
-
   claim changes_clips_as_asked(old self, @rope, controls)
-
-  // No tick costs the player any clip but the latest, or that one without a press.
-  spec clips = (old @rope).fixings()
-  claim @rope.fixings()[..clips.size - 1] == clips[..clips.size - 1]
-  claim controls.clip or controls.flick or @rope.fixings() == clips
-
-  // Every nest is judged, once, by where the climber and the whole rope have just moved to.
-  claim @watches.size == (old @watches).size
-  claim old @is_over()
-    or every i, watch in @watches { nest.follows((old @watches)[i], watch, @pose(), @ticks) }
-
-  // The birds see every flick that undoes a clip, and no other, from where the rope really was.
-  claim old @is_over() or (@flicked is none) == (controls.clip or @rope.fixings() == clips)
-  claim if not old @is_over() and @flicked is some(flick) {
-    flick.from == (old @rope).points() and flick.to == freed(old @rope).points()
-  }
-
-  // No bird sits calmly on a nest that a flick has taken the rope over.
-  claim if not controls.clip and @rope.fixings() != clips {
-    every watch in @watches {
-      watch.flush is not none
-        or not lies_between(
-          (old @rope).points(),
-          freed(old @rope).points(),
-          watch.nest.at.x,
-          watch.nest.at.y,
-        )
-    }
-  }
-
-  // Nobody counts a nest from the air, or from inside its alarm distance.
-  claim every i, watch in @watches {
-    if watch.is_counted() and not (old @watches)[i].is_counted() {
-      not @climber.is_airborne() and not is_within(@rope.end, 0, watch.nest.at, watch.nest.alarm)
-    }
-  }
+  claim counts_only_from_a_distance(old self, self)
+  claim old @is_over() or birds_see_any_flick(old self, self, controls)
 
   if @is_over() { return }
   before = @rope.path()
@@ -181,14 +152,8 @@ pub fn Descent.advance(edit self, controls: Controls) {
   for edit watch in @watches { watch.observe(pose, @ticks) }
 }
 
-spec fn freed(rope: Rope) -> Rope {
-  var loose = rope
-  _ = loose.flick()
-  loose
-}
-
-// The clips change only when the player asks. C changes just the one that was offered, and a flick
-// with no C undoes just the latest.
+// Rule 3. A clip holds everything above it, and clips change only when the player asks. C changes
+// just the one that was offered, and a flick with no C undoes just the latest.
 spec fn changes_clips_as_asked(before: Descent, rope: Rope, controls: Controls) -> Bool {
   (was, now) = (before.rope.fixings(), rope.fixings())
   if now == was { return rope.is_held_like(before.rope, none) }
@@ -205,6 +170,31 @@ spec fn changes_clips_as_asked(before: Descent, rope: Rope, controls: Controls) 
     some(:unclip(i)) =>
       rope.is_held_like(before.rope, some(:anchor(i))) and now + [before.rope.pivot()] == was
     none => false
+  }
+}
+
+// Rule 4. Nobody counts a nest from the air, or from inside its alarm distance.
+spec fn counts_only_from_a_distance(before: Descent, after: Descent) -> Bool {
+  every i, watch in after.watches {
+    if watch.is_counted() and not before.watches[i].is_counted() {
+      not after.climber.is_airborne()
+        and not is_within(after.rope.end, 0, watch.nest.at, watch.nest.alarm)
+    }
+  }
+}
+
+// Rule 5, for the rope's way across in a flick. The birds are shown just the flicks that undo a
+// clip, as they really went, and none sits calmly on a nest that the rope has gone over.
+spec fn birds_see_any_flick(before: Descent, after: Descent, controls: Controls) -> Bool {
+  if controls.clip or after.rope.fixings() == before.rope.fixings() { return after.flicked is none }
+  shown = after.flicked else return false
+
+  // The climber takes a step in the same tick, so the flick doesn't end at `after.rope`.
+  var just_flicked = before.rope
+  _ = just_flicked.flick()
+  (from, to) = (before.rope.points(), just_flicked.points())
+  shown.from == from and shown.to == to and every watch in after.watches {
+    watch.flush is not none or not lies_between(from, to, watch.nest.at.x, watch.nest.at.y)
   }
 }
 

@@ -29,8 +29,8 @@ pub fn Logbook.enter_on(edit self, place: Place, attempt: Best) -> Bool {
   // No star is ever lost.
   claim @stars_on(place) == max(old @stars_on(place), attempt.stars)
 
-  // A survey of one cliff never changes another's best, or gives it one. Nor does it touch a saved
-  // entry that's of no cliff at all.
+  // Rule 7 in README.md. A survey of one cliff never changes another's best, or gives it one. Nor
+  // does it touch a saved entry that's of no cliff at all.
   claim every other: Place { other == place or @best_on(other) == old @best_on(other) }
   claim every key, best in old @bests { key == place.key() or @bests.get(key) == best }
 

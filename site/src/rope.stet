@@ -12,9 +12,9 @@ pub type Rope {
   pub readonly log: List<Change>,
 }
   claim @bends.size >= 1 and @bends[0].hold == :stake
-  // No point of the rope is ever inside a spur.
+  // Rule 1 in README.md. No point of the rope is ever inside a spur.
   claim is_clear(@spurs, @bends, @end)
-  // Whatever the rope came off was always the last thing that it had caught on and was still on.
+  // Rule 2. Whatever the rope came off was the last thing that it had caught on and was still on.
   claim replayed(@log) == some(@bends)
   // Whatever is done to the rope, it can't jump a spur or forget what has happened to it.
   claim every pub method { @is_led_from(old self) }
