@@ -2,7 +2,7 @@
 import ./nest { ticks_per_second }
 import ./spur { Spur }
 import ./vector { Vector }
-import ./wrapping { Bend }
+import ./wrapping { Bend, Hold }
 
 pub const face_width = 3000
 pub const body_radius = 55.0
@@ -27,6 +27,7 @@ const pull_to_face = 800.0
 
 const walk_down_speed = 260.0
 const bound_down_speed = 520.0
+const run_out_speed = walk_down_speed / 2.0
 const haul_speed = 220.0
 const brake = 1600.0
 
@@ -35,6 +36,10 @@ const stall_speed = 10.0
 
 // This close to the stake or an anchor, there's no more rope to haul in.
 const shortest_rope = 110.0
+
+// Any closer to one than this, rope runs out by itself. So a climber who clips from right beside an
+// anchor comes to hang below it.
+const run_out_rope = 80.0
 
 pub type Axis = Int where -1 <= it <= 1
 
@@ -62,20 +67,11 @@ pub fn Climber.step(edit self, controls: Controls, pivot: Bend, spurs: [Spur]) {
   claim if is_on_a_kick(old @out, old @out_speed) { is_on_a_kick(@out, @out_speed) }
 
   @bounce(controls.kick)
-
-  // A spur only bends the rope, so hauling in takes the climber on round its corner.
-  shortest = if pivot.hold is :spur(..) { 0.0 } else { shortest_rope }
   start = @at
-  @swing(controls, Vector.of(pivot.at), shortest)
-  is_just_hauling = controls.feed == -1 and controls.run == 0 and not @is_airborne()
-  for spur in spurs {
-    away = @keep_off(spur) else continue
-    if is_just_hauling and way_round(spur, pivot, @at, away) is some(onward) {
-      // The rope may pull straight into the rock, so a climber who has stalled heaves on round it.
-      if (@at - start).dot(onward) < stall_speed * tick { @velocity = onward * haul_speed }
-    }
-  }
-
+  @swing(controls, pivot)
+  way = if @is_just_hauling(controls) { way_round(spurs, pivot, @at) } else { none }
+  for spur in spurs { @keep_off(spur) }
+  if way is some(onward) { @heave_if_stalled(start, onward) }
   @keep_on_face()
 }
 
@@ -88,11 +84,12 @@ fn Climber.bounce(edit self, wants_kick: Bool) {
   if @out <= 0.0 { (@out, @out_speed) = (0.0, 0.0) }
 }
 
-fn Climber.swing(edit self, controls: Controls, pivot: Vector, shortest: F64) {
+fn Climber.swing(edit self, controls: Controls, bend: Bend) {
+  pivot = Vector.of(bend.at)
   radius = (@at - pivot).length()
   along = (@at - pivot).direction()
   sideways = @sideways_speed(controls.run, along.turned(), radius)
-  outward = @outward_speed(controls.feed, along, radius - shortest)
+  outward = @outward_speed(@feed_speed(controls.feed, bend.hold, radius), along)
 
   // The speeds turn with the rope, so that a free swing neither gains nor loses height.
   new_along = (along * max(radius, shortest_rope) + along.turned() * (sideways * tick)).direction()
@@ -109,39 +106,65 @@ fn Climber.sideways_speed(self, run: Axis, across: Vector, radius: F64) -> F64 {
   speed.sign() * max(speed.abs() * (1.0 - scuff * tick) - held * tick, 0.0)
 }
 
-// The climber falls along the rope until it's running as fast as it's being fed. `spare` is how
-// much more could be hauled in.
-fn Climber.outward_speed(self, feed: Axis, along: Vector, spare: F64) -> F64 {
-  fed = match feed {
-    1 => if @is_airborne() { bound_down_speed } else { walk_down_speed }
-    -1 if spare > 0.0 => -haul_speed
-    else => if spare < -30.0 { walk_down_speed / 2.0 } else { 0.0 }
+// How fast rope is fed out, at this distance from what holds it.
+fn Climber.feed_speed(self, feed: Axis, hold: Hold, radius: F64) -> F64 {
+  if feed == 1 {
+    return if @is_airborne() { bound_down_speed } else { walk_down_speed }
   }
 
+  // A spur only bends the rope, so hauling in takes the climber on round its corner.
+  is_fixed = hold is not :spur(..)
+  if is_fixed and radius < run_out_rope { return run_out_speed }
+  shortest = if is_fixed { shortest_rope } else { 0.0 }
+  if feed == -1 and radius > shortest { -haul_speed } else { 0.0 }
+}
+
+// The climber falls along the rope until it's running as fast as it's being fed.
+fn Climber.outward_speed(self, fed: F64, along: Vector) -> F64 {
   speed = @velocity.dot(along)
   min(speed + gravity * along.y * tick, max(fed, speed - brake * tick))
 }
 
-// If the climber has run into the spur, this gives the direction that it pushed them back in.
-fn Climber.keep_off(edit self, spur: Spur) -> Vector? {
-  nearest = nearest_on(spur, @at)
-  if (@at - nearest).length() >= body_radius { return none }
-  away = (@at - nearest).direction()
-  @at = nearest + away * body_radius
-  @velocity -= away * min(@velocity.dot(away), 0.0)
-  away
+// Where a climber who has run into a spur is just clear of it, and the direction out of the rock.
+data Contact { at: Vector, away: Vector }
+
+fn contact_with(spur: Spur, at: Vector) -> Contact? {
+  nearest = nearest_on(spur, at)
+  if (at - nearest).length() >= body_radius { return none }
+  away = (at - nearest).direction()
+  Contact { at: nearest + away * body_radius, away }
 }
 
-// The direction along the rock that leads back up the rope, or none if the spur isn't in the way.
-fn way_round(spur: Spur, pivot: Bend, at: Vector, away: Vector) -> Vector? {
-  rope = at - Vector.of(pivot.at)
-  if rope.dot(away) <= 0.0 { return none }
-  came_clockwise = match pivot.hold {
-    :spur(_, turn) if spur.corners.has(pivot.at) => turn > 0
-    else => (at - Vector.of(spur.center)).dot(rope.turned()) > 0.0
+fn Climber.keep_off(edit self, spur: Spur) {
+  contact = contact_with(spur, @at) else return
+  @at = contact.at
+  @velocity -= contact.away * min(@velocity.dot(contact.away), 0.0)
+}
+
+fn Climber.is_just_hauling(self, controls: Controls) -> Bool {
+  controls.feed == -1 and controls.run == 0 and not @is_airborne()
+}
+
+// The direction along the rock that leads back up the rope, or none if no spur is in the way.
+fn way_round(spurs: [Spur], pivot: Bend, at: Vector) -> Vector? {
+  for spur in spurs {
+    contact = contact_with(spur, at) else continue
+    rope = contact.at - Vector.of(pivot.at)
+    if rope.dot(contact.away) <= 0.0 { continue }
+    came_clockwise = match pivot.hold {
+      :spur(_, turn) if spur.corners.has(pivot.at) => turn > 0
+      else => (contact.at - Vector.of(spur.center)).dot(rope.turned()) > 0.0
+    }
+
+    return contact.away.turned() * (if came_clockwise { 1.0 } else { -1.0 })
   }
 
-  away.turned() * (if came_clockwise { 1.0 } else { -1.0 })
+  none
+}
+
+// The rope may pull straight into the rock, so a climber who has stalled heaves on round it.
+fn Climber.heave_if_stalled(edit self, start: Vector, onward: Vector) {
+  if (@at - start).dot(onward) < stall_speed * tick { @velocity = onward * haul_speed }
 }
 
 fn nearest_on(spur: Spur, point: Vector) -> Vector {

@@ -1,7 +1,6 @@
 import test_tabs { wait }
 import ./helpers { at, block }
 import ./playing { hold, open_game, rope_end }
-import ./wrapping { Hold }
 
 const pivot = Bend { at: at(1500, 0), hold: :stake }
 
