@@ -52,6 +52,9 @@ pub data Controls {
   flick: Bool = false,
 }
 
+// Whether these would start the clock. A flick wouldn't, since at first there's nothing to flick.
+pub fn Controls.is_a_move(self) -> Bool { @run != 0 or @feed != 0 or @kick or @clip }
+
 pub data Climber { at: Vector, velocity: Vector = Vector {}, out: F64 = 0.0, out_speed: F64 = 0.0 }
 
 pub fn Climber.is_airborne(self) -> Bool { @out > 0.0 }

@@ -200,8 +200,8 @@ test "on 2166, a flick across Moss Pocket flushes its bird, and costs two stars"
   expect unflicked.rope.end == at(637, 4207) and unflicked.rope.pivot().hold == :anchor(1)
 
   var flicked = copy unflicked
-  flicked.advance(Controls { flick: true })
-  expect news.latest(flicked, unflicked.rope.log.size, false).filter(item => item is :flushed(_))
+  heard = news.play_tick(edit flicked, Controls { flick: true })
+  expect heard.filter(item => item is :flushed(_))
     == [:flushed("Your rope flushed the bird at Moss Pocket.")]
 
   play(edit flicked, Controls { feed: 1 }, 20s)

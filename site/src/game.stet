@@ -2,7 +2,6 @@
 import storage
 import time
 import ./announcer
-import ./climber { Controls }
 import ./coast { cliffs }
 import ./descent { Descent }
 import ./input
@@ -119,12 +118,11 @@ fn tick() {
     input.next_controls()
   }
 
-  // The clock doesn't start until the first move, and there's nothing yet to flick.
-  if @descent.ticks == 0 and Controls { ..controls, flick: false } == Controls {} { return }
-  (log_size, was_airborne) = (@descent.rope.log.size, @descent.climber.is_airborne())
-  @descent.advance(controls)
+  // The clock doesn't start until the first move.
+  if @descent.ticks == 0 and not controls.is_a_move() { return }
+  happened = news.play_tick(edit @descent, controls)
   if @screen != :title {
-    for item in news.latest(@descent, log_size, was_airborne) { announcer.announce(item) }
+    for item in happened { announcer.announce(item) }
   }
 
   if @descent.is_over() { reach_the_boat() }

@@ -39,3 +39,9 @@ test "opposite keys cancel out, and don't start the clock" {
   wait(500ms)
   expect rope_end(tab).0 > 1500 and tab.texts(css(".time dd")) == ["0.5 s"]
 }
+
+test "each key but Q starts the clock" {
+  tab = open_game()
+  hold(tab, each("left", "right", "up", "down", "space", "c"), 1s)
+  expect tab.texts(css(".time dd")) == ["1.0 s"]
+}

@@ -1,10 +1,14 @@
 // Notices what has just happened in a descent, so that the page can say so.
+import ./climber { Controls }
 import ./descent { Descent }
 
 pub type News = counted(Text) | flushed(Text) | kicked | caught | clipped
 
-// What happened in the latest tick. `log_size` and `was_airborne` are from just before it.
-pub fn latest(descent: Descent, log_size: Size, was_airborne: Bool) -> List<News> {
+// Advances a descent by one tick, and tells what happened in it.
+pub fn play_tick(edit descent: Descent, controls: Controls) -> List<News> {
+  (log_size, was_airborne) = (descent.rope.log.size, descent.climber.is_airborne())
+  descent.advance(controls)
+
   var news = List<News>()
   if descent.climber.is_airborne() and not was_airborne { news.push(:kicked) }
   for change in descent.rope.log[log_size..] {

@@ -6,9 +6,8 @@ import ./warden { Warden }
 test "each thing that happens is news once" {
   var descent = Descent(cliffs[3]), warden = Warden(), heard = List<News>()
   while not descent.is_over() {
-    (log_size, was_airborne) = (descent.rope.log.size, descent.climber.is_airborne())
-    descent.advance(warden.decide(descent))
-    heard.append(latest(descent, log_size, was_airborne))
+    controls = warden.decide(descent)
+    heard.append(play_tick(edit descent, controls))
   }
 
   expect heard == [
