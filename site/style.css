@@ -42,14 +42,6 @@ main {
   .climbing { user-select: none; -webkit-user-select: none }
 }
 
-/* The bottom of the window is where the thumbs are. */
-.toasts { --toasts-inset: 6.25rem auto auto .75rem }
-
-/* This keeps a message off the tools, when they're in a column. */
-@media (width < 22.5rem) {
-  .toasts { width: calc(100vw - .75rem - 64px) }
-}
-
 /* A finger gets 44 px of the ×, and the toast is no larger for it. */
 @media (pointer: coarse) {
   .toast > .toast-dismiss { width: 44px; height: 44px; margin: calc(var(--control-height) / 2 - 22px) }

@@ -1,15 +1,3 @@
-.tools { display: flex; gap: .35rem }
-.tools button { border: 0; background: var(--paper); box-shadow: 0 2px 12px #0003 }
-
-@media (pointer: coarse) {
-  .tools { --control-height: 44px; gap: 6px }
-}
-
-/* There's no room for a row beside the counts. */
-@media (width < 22.5rem) {
-  .tools { flex-direction: column }
-}
-
 .watching {
   position: absolute;
   bottom: .75rem;

@@ -34,28 +34,21 @@ view Page() {
 
 view Climbing() {
   <Hud descent={game.descent}>
-    <div class="tools">
-      <button
-        class="icon"
-        aria-label="Mute"
-        title="Mute (M)"
-        aria-pressed={announcer.is_muted}
-        on.click={announcer.toggle_sound()}
-      >
-        <Icon name={if announcer.is_muted { icons.volume_x } else { icons.volume_2 }}/>
-      </button>
-      <button
-        class="icon"
-        aria-label="Start again"
-        title="Start again (R)"
-        on.click={game.restart()}
-      >
-        <Icon name={icons.rotate_ccw}/>
-      </button>
-      <button class="icon" aria-label="Pause" title="Pause (P)" on.click={game.pause()}>
-        <Icon name={icons.pause}/>
-      </button>
-    </div>
+    <button
+      class="icon"
+      aria-label="Mute"
+      title="Mute (M)"
+      aria-pressed={announcer.is_muted}
+      on.click={announcer.toggle_sound()}
+    >
+      <Icon name={if announcer.is_muted { icons.volume_x } else { icons.volume_2 }}/>
+    </button>
+    <button class="icon" aria-label="Start again" title="Start again (R)" on.click={game.restart()}>
+      <Icon name={icons.rotate_ccw}/>
+    </button>
+    <button class="icon" aria-label="Pause" title="Pause (P)" on.click={game.pause()}>
+      <Icon name={icons.pause}/>
+    </button>
   </Hud>
   <toasts.ToastList/>
 

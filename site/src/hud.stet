@@ -5,6 +5,7 @@ import ./descent { Descent, Offer }
 import ./input { Move }
 import ./survey
 
+// The children are the tools, which go beside the counts.
 pub view Hud(descent: Descent, children: view()) {
   <header class="bar">
     <div class="panel tally">
@@ -17,7 +18,7 @@ pub view Hud(descent: Descent, children: view()) {
         </div>
       </dl>
     </div>
-    children()
+    <div class="tools">children()</div>
   </header>
   <aside class="panel overview">
     <div><Chart descent={descent} label="The whole cliff, and the whole rope"></Chart></div>
