@@ -1,5 +1,7 @@
 import test_tabs { css, wait }
-import ./playing { hold, lower_to, open_game, open_game_on_phone, points_of, rope_end }
+import ./playing {
+  hold, lower_to, open_game, open_game_on_phone, open_title, points_of, reach_boat, rope_end,
+}
 
 with test_tabs
 
@@ -24,6 +26,18 @@ test "stopping beside a nest shows what's in it" {
   expect tab.count(css(".look")) == 1 and tab.count(css(".egg")) == 0
   wait(500ms)
   expect tab.texts(css(".tag")) == ["✓ 4 eggs"] and tab.count(css(".egg")) == 4
+}
+
+test "the README's example counts a first nest" {
+  tab = open_title()
+  tab.press("enter")
+  expect tab.texts(css(".tally h1")) == ["Thrift Head"]
+  hold(tab, "down", each(2s, 2500ms, 3s))
+  wait(2s)
+  expect tab.texts(css(".tag")) == ["✓ 4 eggs"] and tab.texts(css(".tally dd"))[0] == "1 of 3"
+  reach_boat(tab)
+  expect tab.texts(css(".nest-name"))[0] == "Pink Ledge"
+  expect tab.texts(css(".finding"))[0].starts_with("4 eggs, counted at")
 }
 
 test "a bird gives a warning before it flushes" {
